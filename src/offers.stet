@@ -1,0 +1,66 @@
+// The barbers, and what they offer the villagers.
+import ./towns { Legs, Town }
+
+pub type Pence = Int where it >= 0
+
+pub table Barber | title: Str    | home: Town {
+  you            | "You"         | :acheford
+  fox            | "Doctor Fox"  | :dentdale
+  widow          | "Widow Clove" | :crownhill
+  hob            | "Hasty Hob"   | :eyetooth
+}
+
+// `talk` is what each pull does to the barber's reputation.
+pub table Style | hours_per_tooth: Int | talk: Int {
+  quick         | 1                    | -1
+  gentle        | 2                    | 2
+}
+
+// A walk costs a villager less on market day, when there are other reasons to go to town.
+pub table Day | pence_per_leg: Int {
+  eve         | 6
+  market      | 3
+}
+
+pub const best_reputation = 60
+pub const points_per_penny = 10
+
+pub type Reputation = Int where 0 <= it <= best_reputation
+
+// What a barber decides each week.
+pub data Plan { town: Town, price: Pence, style: Style }
+
+// A plan as the villagers find it.
+pub data Offer { barber: Barber, plan: Plan, day: Day, reputation: Reputation, seats: Size }
+
+const working_hours = 10
+const hours_per_leg = 2
+
+// Returns how many teeth there's time for after a ride. Its first leg is ridden before dawn.
+pub fn seats_after(ride: Legs, style: Style) -> Size {
+  claim result > 0
+  claim result * style.hours_per_tooth + max(ride - 1, 0) * hours_per_leg == working_hours
+
+  (working_hours - max(ride - 1, 0) * hours_per_leg) / style.hours_per_tooth
+}
+
+// Returns how much more a villager will pay a barber with this reputation.
+pub fn trust(reputation: Reputation) -> Pence { reputation / points_per_penny }
+
+// A reputation stops at the ends of its scale.
+pub fn reputation_after(reputation: Reputation, style: Style, teeth: Size) -> Reputation {
+  (reputation + style.talk * teeth).clamp(0, best_reputation)
+}
+
+test "quick work and a short ride leave time for more teeth" {
+  expect [0, 1, 2, 3].map(ride => seats_after(ride, :quick)) == [10, 10, 8, 6]
+  expect [0, 1, 2, 3].map(ride => seats_after(ride, :gentle)) == [5, 5, 4, 3]
+}
+
+test "gentle work builds a reputation, and quick work spends it" {
+  expect reputation_after(20, :gentle, 5) == 30
+  expect reputation_after(20, :quick, 7) == 13
+  expect reputation_after(20, :quick, 0) == 20
+  expect reputation_after(55, :gentle, 5) == 60
+  expect reputation_after(3, :quick, 10) == 0
+}
