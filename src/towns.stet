@@ -1,10 +1,13 @@
 // The circuit: a ring of market towns, each one leg from the next.
 
-// What the villagers of a town have in their purses when the season opens, in pence.
-pub table Wealth | least: Int | most: Int {
-  poor           | 3          | 12
-  modest         | 5          | 18
-  rich           | 8          | 26
+// Nobody earns during the season, so no purse holds more pence than the richest starts with.
+pub type Purse = Int where 0 <= it <= 26
+
+// What the villagers of a town have in their purses when the season opens.
+pub table Wealth | least: Purse | most: Purse {
+  poor           | 3            | 12
+  modest         | 5            | 18
+  rich           | 8            | 26
 }
 
 // The towns are in the order of the road. Each has its own initial, so that a player can type that.

@@ -1,0 +1,98 @@
+// A villager, their one bad tooth, and how they choose a barber.
+import ./offers { Offer, Pence, Style, trust }
+import ./towns { Purse, Town }
+
+// `relief` is what it's worth to be rid of the ache, in pence.
+pub table Ache | relief: Int {
+  twinge       | 6
+  throb        | 11
+  agony        | 17
+}
+
+// Decay grows with the weeks, and the tooth begins to ache when it reaches 0.
+pub type Tooth = rotting(decay: Int) | pulled
+
+pub table Tooth.ache(self) -> Ache? {
+  :pulled         => none
+  :rotting(0..=2) => :twinge
+  :rotting(3..=5) => :throb
+  :rotting(6..)   => :agony
+  :rotting(_)     => none
+}
+
+pub type Temper = steady | timid | thrifty
+
+// Returns how many pence the fear of the pliers takes off an offer.
+pub table dread(temper: Temper, style: Style) -> Pence {
+  _      | :gentle => 0
+  :timid | :quick  => 6
+  _      | :quick  => 1
+}
+
+pub const most_patience = 4
+
+pub data Villager { home: Town, temper: Temper, purse: Purse, tooth: Tooth }
+
+pub fn Villager.is_aching(self) -> Bool { @tooth.ache() is not none }
+
+pub fn Villager.could_take(self, offer: Offer) -> Bool {
+  @is_aching() and offer.plan.price <= @purse
+}
+
+// Returns what the villager would gain by the offer, in pence.
+pub fn Villager.gain(self, offer: Offer) -> Int {
+  require @could_take(offer)
+
+  ache = @tooth.ache() else panic("only a villager with an ache could take an offer")
+  walk = @home.legs_to(offer.plan.town) * offer.day.pence_per_leg
+  ache.relief + trust(offer.reputation) - walk - dread(@temper, offer.plan.style) - offer.plan.price
+}
+
+// Returns what the villager expects to gain by waiting for a cheaper visitor. Only the thrifty
+// expect anything, and they expect less as the season runs out.
+pub fn Villager.hope(self, weeks_left: Size) -> Pence {
+  if @temper == :thrifty { min(weeks_left, most_patience) } else { 0 }
+}
+
+pub fn Villager.finds_worthwhile(self, offer: Offer, weeks_left: Size) -> Bool {
+  @could_take(offer) and @gain(offer) >= @hope(weeks_left)
+}
+
+// Returns the offer that the villager takes, or none if they wait. The first of equals wins.
+pub fn Villager.choose(self, offers: [Offer], weeks_left: Size) -> Offer? {
+  // They wait only if no offer is worth it, and otherwise no offer beats the one that they take.
+  claim (result is none) == offers.all(offer => not @finds_worthwhile(offer, weeks_left))
+  claim if result is some(chosen) {
+    offers.has(chosen) and @finds_worthwhile(chosen, weeks_left) and every other in offers {
+      if @could_take(other) { @gain(other) <= @gain(chosen) }
+    }
+  }
+
+  // Nobody takes an offer that they can't pay for, or for a tooth that's gone.
+  claim if result is some(chosen) { chosen.plan.price <= @purse and @tooth != :pulled }
+
+  offers.filter(offer => @finds_worthwhile(offer, weeks_left)).max_by(offer => @gain(offer))
+}
+
+// Nobody pays more than they need to: of two offers that differ only in price, the dearer is never
+// taken, whoever makes it.
+pub proof fn the_dearer_twin_is_never_taken(
+  villager: Villager,
+  offers: [Offer],
+  cheap: Offer,
+  dear: Offer,
+  weeks_left: Size,
+) {
+  require offers.has(cheap), dear.plan.price > cheap.plan.price
+  require dear.plan.town == cheap.plan.town, dear.plan.style == cheap.plan.style
+  require dear.day == cheap.day, dear.reputation == cheap.reputation
+
+  claim villager.choose(offers, weeks_left) != dear
+}
+
+pub fn Villager.rot(edit self, weeks: Size) {
+  claim (@tooth == :pulled) == (old @tooth == :pulled)
+  claim self == Villager { ..old self, tooth: @tooth }
+
+  if @tooth is :rotting(decay) { @tooth = :rotting(decay + weeks) }
+}
