@@ -1,0 +1,62 @@
+// One day's trade. The villagers choose in turn, among the offers that still have a seat.
+import ./offers { Barber, Offer, Pence }
+import ./villagers { Villager }
+
+// The offer that each villager took, in the villagers' order, or none for one who waited.
+pub type Choices = List<Offer?>
+
+pub fn customers(choices: [Offer?], offer: Offer) -> Size {
+  choices.count(choice => choice == offer)
+}
+
+pub fn with_a_seat(offers: [Offer], earlier: [Offer?]) -> List<Offer> {
+  claim every offer: Offer {
+    result.has(offer)
+      == (offers.has(offer) and earlier.count(taken => taken == offer) < offer.seats)
+  }
+
+  offers.filter(offer => customers(earlier, offer) < offer.seats)
+}
+
+pub spec fn fee(choice: Offer?) -> Int {
+  if choice is some(offer) { offer.plan.price } else { 0 }
+}
+
+pub fn trade(edit villagers: List<Villager>, offers: [Offer], weeks_left: Size) -> Choices {
+  claim result.size == villagers.size == (old villagers).size
+
+  // Each villager makes their own choice, among all the offers that had a seat at their turn.
+  claim every at, villager in old villagers {
+    result[at] == villager.choose(with_a_seat(offers, result[..at]), weeks_left)
+  }
+
+  // A customer pays the posted price and loses the tooth. Nothing happens to one who waits.
+  claim every at, villager in old villagers { is_outcome(villager, result[at], villagers[at]) }
+  claim villagers.sum(each => each.purse) + result.sum(choice => fee(choice))
+    == (old villagers).sum(each => each.purse)
+
+  claim every offer: Offer { result.count(choice => choice == offer) <= offer.seats }
+
+  var choices = List<Offer?>()
+  for at in 0..villagers.size {
+    choice = villagers[at].choose(with_a_seat(offers, choices), weeks_left)
+    if choice is some(offer) {
+      villagers[at].purse -= offer.plan.price
+      villagers[at].tooth = :pulled
+    }
+
+    choices.push(choice)
+  }
+
+  choices
+}
+
+pub spec fn is_outcome(before: Villager, choice: Offer?, after: Villager) -> Bool {
+  if choice is none { return after == before }
+  before.tooth != :pulled
+    and after.tooth == :pulled
+    and fee(choice) <= before.purse
+    and after.purse == before.purse - fee(choice)
+    and after.home == before.home
+    and after.temper == before.temper
+}
