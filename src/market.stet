@@ -22,6 +22,20 @@ pub spec fn fee(choice: Offer?) -> Int {
   if choice is some(offer) { offer.plan.price } else { 0 }
 }
 
+pub fn sales(choices: [Offer?]) -> List<Offer> {
+  claim result.sum(sale => sale.plan.price) == choices.sum(choice => fee(choice))
+  claim every offer: Offer {
+    result.count(sale => sale == offer) == choices.count(choice => choice == offer)
+  }
+
+  var taken = List<Offer>()
+  for choice in choices {
+    if choice is some(offer) { taken.push(offer) }
+  }
+
+  taken
+}
+
 pub fn trade(edit villagers: List<Villager>, offers: [Offer], weeks_left: Size) -> Choices {
   claim result.size == villagers.size == (old villagers).size
 

@@ -23,6 +23,7 @@ pub table Day | pence_per_leg: Int {
 }
 
 pub const best_reputation = 60
+pub const first_reputation = 20
 pub const points_per_penny = 10
 
 pub type Reputation = Int where 0 <= it <= best_reputation
@@ -30,7 +31,13 @@ pub type Reputation = Int where 0 <= it <= best_reputation
 // What a barber decides each week.
 pub data Plan { town: Town, price: Pence, style: Style }
 
-// A plan as the villagers find it.
+// A plan, with who has made it and the day on which they'll work.
+pub data Visit { barber: Barber, plan: Plan, day: Day }
+
+// Where a barber is between visits, and how they're thought of.
+pub data Standing { town: Town, reputation: Reputation }
+
+// A visit as the villagers find it.
 pub data Offer { barber: Barber, plan: Plan, day: Day, reputation: Reputation, seats: Size }
 
 const working_hours = 10
@@ -42,6 +49,11 @@ pub fn seats_after(ride: Legs, style: Style) -> Size {
   claim result * style.hours_per_tooth + max(ride - 1, 0) * hours_per_leg == working_hours
 
   (working_hours - max(ride - 1, 0) * hours_per_leg) / style.hours_per_tooth
+}
+
+pub fn Visit.offer(self, standing: Standing) -> Offer {
+  seats = seats_after(standing.town.legs_to(@plan.town), @plan.style)
+  Offer { barber: @barber, plan: @plan, day: @day, reputation: standing.reputation, seats }
 }
 
 // Returns how much more a villager will pay a barber with this reputation.

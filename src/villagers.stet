@@ -1,4 +1,5 @@
 // A villager, their one bad tooth, and how they choose a barber.
+import random
 import ./offers { Offer, Pence, Style, trust }
 import ./towns { Purse, Town }
 
@@ -32,6 +33,26 @@ pub table dread(temper: Temper, style: Style) -> Pence {
 pub const most_patience = 4
 
 pub data Villager { home: Town, temper: Temper, purse: Purse, tooth: Tooth }
+
+pub const villagers_per_town = 40
+
+// Returns everyone on the circuit, in the order in which they queue.
+pub fn populate(edit rng: random.Rng) -> List<Villager> {
+  var villagers = List<Villager>()
+  for home in Town.all {
+    for _ in 0..villagers_per_town {
+      villagers.push(Villager {
+        home,
+        temper: Temper.all[rng.below(Temper.all.size)],
+        purse: rng.between(home.wealth.least, home.wealth.most),
+        tooth: :rotting(rng.between(-9, 6)),
+      })
+    }
+  }
+
+  rng.shuffle(edit villagers)
+  villagers
+}
 
 pub fn Villager.is_aching(self) -> Bool { @tooth.ache() is not none }
 

@@ -1,0 +1,107 @@
+// The state of a game, and how a week changes it.
+import arrays
+import random
+import ./market { Choices }
+import ./offers { Barber, Day, Offer, Plan, Standing, Visit, first_reputation, reputation_after }
+import ./villagers { Villager, populate }
+
+pub const weeks_in_season = 12
+
+pub type Season {
+  pub readonly weeks_played: Size,
+  pub readonly villagers: List<Villager>,
+  pub readonly sales: List<Offer>,  // The offer that was taken, for each tooth pulled so far.
+  standings: [Standing; 4],
+  opening_money: Int,
+}
+  // Money is neither made nor lost.
+  claim @villagers.sum(villager => villager.purse) + @sales.sum(sale => sale.plan.price)
+    == @opening_money
+
+  // A pulled tooth never aches again, and its owner never pays again. No purse ever grows.
+  claim every method {
+    @opening_money == old @opening_money
+      and @villagers.size == (old @villagers).size
+      and every at, before in old @villagers { may_become(before, @villagers[at]) }
+  }
+
+spec fn may_become(before: Villager, after: Villager) -> Bool {
+  if before.tooth == :pulled {
+    after == before and not after.is_aching()
+  } else {
+    0 <= after.purse <= before.purse
+  }
+}
+
+// What happened on one day. `villagers` are as they were that morning.
+pub data DayReport { offers: List<Offer>, villagers: List<Villager>, choices: Choices }
+pub data WeekReport { eve: DayReport, market: DayReport }
+
+pub fn Season.new(seed: Int) -> Season {
+  var rng = random.new(seed)
+  Season.among(populate(edit rng))
+}
+
+pub fn Season.among(take villagers: List<Villager>) -> Season {
+  Season {
+    weeks_played: 0,
+    opening_money: villagers.sum(villager => villager.purse),
+    villagers,
+    sales: [],
+    standings: arrays.map(Barber.all, barber => Standing {
+      town: barber.home,
+      reputation: first_reputation,
+    }),
+  }
+}
+
+pub fn Season.is_over(self) -> Bool { @weeks_played >= weeks_in_season }
+
+// Returns how many weeks will follow the one that's about to be played.
+pub fn Season.weeks_left(self) -> Size {
+  require not @is_over()
+
+  weeks_in_season - @weeks_played - 1
+}
+
+pub fn Season.standing(self, barber: Barber) -> Standing { @standings[Int(barber)] }
+
+pub fn Season.teeth(self, barber: Barber) -> Size { @sales.count(sale => sale.barber == barber) }
+
+pub fn Season.takings(self, barber: Barber) -> Int {
+  @sales.sum(sale => if sale.barber == barber { sale.plan.price } else { 0 })
+}
+
+// The barbers' takings add up to just what the villagers have spent.
+pub proof fn takings_are_what_was_spent(season: Season) {
+  claim season.takings(:you) + season.takings(:fox) + season.takings(:widow) + season.takings(:hob)
+    == season.opening_money - season.villagers.sum(villager => villager.purse)
+}
+
+pub fn Season.play_week(edit self, plan: Plan) -> WeekReport {
+  require not @is_over()
+
+  visits = [Visit { barber: :you, plan, day: :market }]
+  offers = visits.map(visit => visit.offer(@standing(visit.barber)))
+  weeks_left = @weeks_left()
+  eve = @work(offers.filter(offer => offer.day == :eve), weeks_left)
+  market = @work(offers.filter(offer => offer.day == :market), weeks_left)
+  for edit villager in @villagers { villager.rot(1) }
+  @weeks_played += 1
+  WeekReport { eve, market }
+}
+
+fn Season.work(edit self, take offers: List<Offer>, weeks_left: Size) -> DayReport {
+  villagers = copy @villagers
+  choices = market.trade(edit @villagers, offers, weeks_left)
+  @sales.append(market.sales(choices))
+  for offer in offers {
+    teeth = market.customers(choices, offer)
+    @standings[Int(offer.barber)] = Standing {
+      town: offer.plan.town,
+      reputation: reputation_after(offer.reputation, offer.plan.style, teeth),
+    }
+  }
+
+  DayReport { offers, villagers, choices }
+}

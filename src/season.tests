@@ -1,0 +1,24 @@
+import ./samples { throbbing }
+import ./towns { Town }
+
+test "a week moves the barber, fills their purse and changes their reputation" {
+  var season = Season.among(List.filled(8, Villager { ..throbbing, home: :crownhill }))
+  _ = season.play_week(Plan { town: :crownhill, price: 3, style: :gentle })
+
+  // The ride of two legs left time for four teeth.
+  expect season.teeth(:you) == 4 and season.takings(:you) == 12
+  expect season.standing(:you) == Standing { town: :crownhill, reputation: 28 }
+  expect season.villagers.count(villager => villager.tooth == :rotting(4)) == 4
+}
+
+test "a season has twelve weeks, and a seed repeats it" {
+  var season = Season.new(7), weeks = 0
+  expect season == Season.new(7) and season != Season.new(8)
+  while not season.is_over() {
+    _ = season.play_week(Plan { town: Town.acheford.ahead(weeks), price: 6, style: :quick })
+    weeks += 1
+  }
+
+  expect weeks == 12
+  expect season.takings(:you) == 6 * season.teeth(:you) > 0
+}
