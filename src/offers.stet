@@ -3,11 +3,11 @@ import ./towns { Legs, Town }
 
 pub type Pence = Int where it >= 0
 
-pub table Barber | title: Str    | home: Town {
-  you            | "You"         | :acheford
-  fox            | "Doctor Fox"  | :dentdale
-  widow          | "Widow Clove" | :crownhill
-  hob            | "Hasty Hob"   | :eyetooth
+pub table Barber | title: Str    | nickname: Str | home: Town {
+  you            | "You"         | "You"         | :acheford
+  fox            | "Doctor Fox"  | "Fox"         | :dentdale
+  widow          | "Widow Clove" | "Clove"       | :crownhill
+  hob            | "Hasty Hob"   | "Hob"         | :eyetooth
 }
 
 // `talk` is what each pull does to the barber's reputation.

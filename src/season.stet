@@ -2,6 +2,7 @@
 import arrays
 import random
 import ./market { Choices }
+import ./news { News, Sufferer }
 import ./offers { Barber, Day, Offer, Plan, Standing, Visit, first_reputation, reputation_after }
 import ./villagers { Villager, populate }
 
@@ -66,10 +67,23 @@ pub fn Season.weeks_left(self) -> Size {
 
 pub fn Season.standing(self, barber: Barber) -> Standing { @standings[Int(barber)] }
 
+pub fn Season.news(self) -> News {
+  require not @is_over()
+
+  sufferers =
+    @villagers.filter_map(each => Sufferer { home: each.home, ache: try each.tooth.ache() })
+  News { weeks_left: @weeks_left(), sufferers, standings: @standings }
+}
+
 pub fn Season.teeth(self, barber: Barber) -> Size { @sales.count(sale => sale.barber == barber) }
 
 pub fn Season.takings(self, barber: Barber) -> Int {
   @sales.sum(sale => if sale.barber == barber { sale.plan.price } else { 0 })
+}
+
+// Returns the barbers whom nobody has outearned.
+pub fn Season.leaders(self) -> List<Barber> {
+  Barber.all.filter(barber => Barber.all.all(other => @takings(other) <= @takings(barber)))
 }
 
 // The barbers' takings add up to just what the villagers have spent.

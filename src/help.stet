@@ -1,0 +1,35 @@
+// The rules, for the player. The numbers come from the tables that the game plays by.
+import ./offers { Day, Style, best_reputation, points_per_penny, seats_after }
+import ./towns { Wealth }
+import ./villagers { Ache, dread, most_patience }
+
+pub fn text() -> Text {
+  twinge = Ache.twinge.relief
+  throb = Ache.throb.relief
+  agony = Ache.agony.relief
+  """
+
+    Each week, name a town, a price in pence and a style, in any order. Initials
+    will do. "look" shows the towns again, and "quit" closes the season early.
+
+    What an offer is worth to a villager:
+      + the ache      {twinge}d for a twinge, {throb}d for a throb, {agony}d for agony
+      + your repute   1d for each {points_per_penny} points, up to {best_reputation} points
+      - the walk      {Day.market.pence_per_leg}d for each leg of the road, either way round the ring
+      - quick work    {dread(:steady, :quick)}d, or {dread(:timid, :quick)}d for the timid
+      - your price
+    They take the best offer that has a seat and that they can pay for, unless it's
+    worth less than nothing. The thrifty hold out for {most_patience}d to spare, until the season
+    nears its end. About a third are timid, and a third thrifty.
+
+    Purses are {purses()}.
+    An ache worsens every three weeks. A pulled tooth is gone for good.
+
+    Quick work seats {seats_after(0, :quick)}, and costs {-Style.quick.talk} point of repute a tooth. Gentle work seats {seats_after(0, :gentle)},
+    and earns {Style.gentle.talk} points a tooth. A ride of more than one leg leaves fewer seats.
+    """
+}
+
+fn purses() -> Text {
+  Wealth.all.map(wealth => "{wealth.name} ({wealth.least}-{wealth.most}d)").join(", ")
+}

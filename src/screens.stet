@@ -1,0 +1,101 @@
+// All that the game says to the player, as text that fits in 80 columns.
+import unicode { format_table }
+import ./market
+import ./news { News }
+import ./offers { Barber, Day, Style, seats_after, trust }
+import ./season { DayReport, Season, WeekReport, weeks_in_season }
+import ./towns { Town }
+import ./villagers { Ache }
+
+pub const prompt = "Your town, price and style? (such as \"acheford 8 gentle\" or \"a 8 g\")"
+
+pub fn welcome(seed: Int) -> Text {
+  """
+    BARBERS ON MARKET DAY (season {seed})
+
+    Six towns lie on a ring road, and everyone in them has one bad tooth. You have
+    {weeks_in_season} market days and a pair of pliers. The barber who takes the most pence wins.
+    Type "help" to learn how villagers choose, or "quit" to close the season.
+    """
+}
+
+pub fn board(news: News) -> Text {
+  you = news.standing(:you)
+  var rows: List<List<Text>> = [
+    ["Town", "Purses", "Twinge", "Throb", "Agony", "Seats q/g", "Now here"],
+  ]
+  for town in Town.all {
+    ride = you.town.legs_to(town)
+    here = Barber.all.filter(barber => news.standing(barber).town == town)
+    rows.push(
+      [town.title, town.wealth.name]
+        + Ache.all.map(ache => count_or_dot(news.count(town, ache)))
+        + ["{seats_after(ride, :quick)}/{seats_after(ride, :gentle)}"]
+        + [here.map(barber => barber.nickname).join(", ")]
+    )
+  }
+
+  """
+
+    === Week {weeks_in_season - news.weeks_left} of {weeks_in_season} ===
+    {format_table(rows, [:left, :left, :right, :right, :right, :right]).trim_end()}
+    Your reputation is {you.reputation}, which is worth {trust(you.reputation)}d to a customer.
+    """
+}
+
+fn count_or_dot(count: Size) -> Text {
+  if count == 0 { "." } else { "{count}" }
+}
+
+// `season` is as the week left it.
+pub fn week(report: WeekReport, season: Season) -> Text {
+  var rows: List<List<Text>> = [
+    ["Barber", "Town", "Day", "Offer", "Teeth", "Took", "In all", "Repute"],
+  ]
+  for day in [report.eve, report.market] {
+    for offer in day.offers {
+      teeth = market.customers(day.choices, offer)
+      rows.push([
+        offer.barber.title,
+        offer.plan.town.title,
+        offer.day.name,
+        "{offer.plan.price}d {offer.plan.style.name}",
+        "{teeth}/{offer.seats}",
+        "{teeth * offer.plan.price}d",
+        "{season.takings(offer.barber)}d",
+        "{season.standing(offer.barber).reputation}",
+      ])
+    }
+  }
+
+  "\n" + format_table(rows, [:left, :left, :left, :left, :right, :right, :right, :right]).trim_end()
+}
+
+pub fn closing(season: Season) -> Text {
+  var rows: List<List<Text>> = [["Barber", "Teeth", "Repute", "Takings"]]
+  for barber in Barber.all.sorted_by(barber => -season.takings(barber)) {
+    rows.push([
+      barber.title,
+      "{season.teeth(barber)}",
+      "{season.standing(barber).reputation}",
+      "{season.takings(barber)}d",
+    ])
+  }
+
+  aching = season.villagers.count(villager => villager.is_aching())
+  """
+
+    === The season closes after {season.weeks_played.with_noun("week", "weeks")} ===
+    {format_table(rows, [:left, :right, :right, :right]).trim_end()}
+    {verdict(season)} {aching.with_noun("villager still aches", "villagers still ache")}.
+    """
+}
+
+fn verdict(season: Season) -> Text {
+  winners = season.leaders()
+  match winners[..] {
+    [:you] => "You win the season!"
+    [winner] => "{winner.title} wins the season."
+    else => "It's a tie: {winners.map(barber => barber.nickname).join(", ")}."
+  }
+}
