@@ -2,14 +2,22 @@
 // it has no prices and no takings in it.
 import ./offers { Barber, Standing }
 import ./towns { Town }
-import ./villagers { Ache }
+import ./villagers { Ache, Villager }
 
-pub data Sufferer { home: Town, ache: Ache }
+// How many in one town have one kind of ache.
+pub data Sufferers { home: Town, ache: Ache, count: Size }
 
-pub data News { weeks_left: Size, sufferers: List<Sufferer>, standings: [Standing; 4] }
+pub data News { weeks_left: Size, sufferers: List<Sufferers>, standings: [Standing; 4] }
+
+pub fn survey(villagers: [Villager]) -> List<Sufferers> {
+  Town.all.flat_map(home => Ache.all.map(ache => {
+    count = villagers.count(villager => villager.home == home and villager.tooth.ache() == ache)
+    Sufferers { home, ache, count }
+  }))
+}
 
 pub fn News.standing(self, barber: Barber) -> Standing { @standings[Int(barber)] }
 
 pub fn News.count(self, home: Town, ache: Ache) -> Size {
-  @sufferers.count(sufferer => sufferer == Sufferer { home, ache })
+  @sufferers.sum(group => if group.home == home and group.ache == ache { group.count } else { 0 })
 }

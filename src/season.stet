@@ -2,8 +2,9 @@
 import arrays
 import random
 import ./market { Choices }
-import ./news { News, Sufferer }
+import ./news { News, survey }
 import ./offers { Barber, Day, Offer, Plan, Standing, Visit, first_reputation, reputation_after }
+import ./rivals
 import ./villagers { Villager, populate }
 
 pub const weeks_in_season = 12
@@ -70,9 +71,7 @@ pub fn Season.standing(self, barber: Barber) -> Standing { @standings[Int(barber
 pub fn Season.news(self) -> News {
   require not @is_over()
 
-  sufferers =
-    @villagers.filter_map(each => Sufferer { home: each.home, ache: try each.tooth.ache() })
-  News { weeks_left: @weeks_left(), sufferers, standings: @standings }
+  News { weeks_left: @weeks_left(), sufferers: survey(@villagers), standings: @standings }
 }
 
 pub fn Season.teeth(self, barber: Barber) -> Size { @sales.count(sale => sale.barber == barber) }
@@ -92,20 +91,36 @@ pub proof fn takings_are_what_was_spent(season: Season) {
     == season.opening_money - season.villagers.sum(villager => villager.purse)
 }
 
+// The rivals' offers for the coming week. They're settled before the player has a plan.
+fn Season.rival_offers(self) -> List<Offer> {
+  require not @is_over()
+
+  rivals.visits(@news()).map(visit => visit.offer(@standing(visit.barber)))
+}
+
+fn on_day(offers: [Offer], day: Day) -> List<Offer> { offers.filter(offer => offer.day == day) }
+
 pub fn Season.play_week(edit self, plan: Plan) -> WeekReport {
   require not @is_over()
 
-  visits = [Visit { barber: :you, plan, day: :market }]
-  offers = visits.map(visit => visit.offer(@standing(visit.barber)))
+  // Yours is the first offer on market day, and all the others were settled beforehand.
+  claim result.market.offers.first() is some(yours) and yours.barber == :you and yours.plan == plan
+  claim result.market.offers[1..] == on_day((old self).rival_offers(), :market)
+  claim result.eve.offers == on_day((old self).rival_offers(), :eve)
+
+  theirs = @rival_offers()
+  your_offer = Visit { barber: :you, plan, day: :market }.offer(@standing(:you))
   weeks_left = @weeks_left()
-  eve = @work(offers.filter(offer => offer.day == :eve), weeks_left)
-  market = @work(offers.filter(offer => offer.day == :market), weeks_left)
+  eve = @work(on_day(theirs, :eve), weeks_left)
+  market = @work([your_offer] + on_day(theirs, :market), weeks_left)
   for edit villager in @villagers { villager.rot(1) }
   @weeks_played += 1
   WeekReport { eve, market }
 }
 
 fn Season.work(edit self, take offers: List<Offer>, weeks_left: Size) -> DayReport {
+  claim result.offers == old offers
+
   villagers = copy @villagers
   choices = market.trade(edit @villagers, offers, weeks_left)
   @sales.append(market.sales(choices))
@@ -118,4 +133,15 @@ fn Season.work(edit self, take offers: List<Offer>, weeks_left: Size) -> DayRepo
   }
 
   DayReport { offers, villagers, choices }
+}
+
+// Whatever you plan, your rivals make the same offers that week.
+pub fn rivals_ignore_your_plan(season: Season, one: Plan, another: Plan) -> Bool {
+  require not season.is_over()
+  claim result
+
+  var first = copy season, second = copy season
+  this = first.play_week(one)
+  that = second.play_week(another)
+  this.eve.offers == that.eve.offers and this.market.offers[1..] == that.market.offers[1..]
 }

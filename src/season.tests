@@ -8,6 +8,11 @@ test "a week moves the barber, fills their purse and changes their reputation" {
   // The ride of two legs left time for four teeth.
   expect season.teeth(:you) == 4 and season.takings(:you) == 12
   expect season.standing(:you) == Standing { town: :crownhill, reputation: 28 }
+}
+
+test "a tooth that isn't pulled gets a week worse" {
+  var season = Season.among(List.filled(4, Villager { ..throbbing, purse: 0 }))
+  _ = season.play_week(Plan { town: :acheford, price: 3, style: :gentle })
   expect season.villagers.count(villager => villager.tooth == :rotting(4)) == 4
 }
 

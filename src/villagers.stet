@@ -4,21 +4,20 @@ import ./offers { Offer, Pence, Style, trust }
 import ./towns { Purse, Town }
 
 // `relief` is what it's worth to be rid of the ache, in pence.
-pub table Ache | relief: Int {
-  twinge       | 6
-  throb        | 11
-  agony        | 17
+pub table Ache | relief: Int | first_decay: Int {
+  twinge       | 6           | 0
+  throb        | 11          | 3
+  agony        | 17          | 6
 }
 
 // Decay grows with the weeks, and the tooth begins to ache when it reaches 0.
 pub type Tooth = rotting(decay: Int) | pulled
 
-pub table Tooth.ache(self) -> Ache? {
-  :pulled         => none
-  :rotting(0..=2) => :twinge
-  :rotting(3..=5) => :throb
-  :rotting(6..)   => :agony
-  :rotting(_)     => none
+pub fn Tooth.ache(self) -> Ache? {
+  claim if self == :pulled { result is none }
+
+  :rotting(decay) = self else return none
+  Ache.all.last_where(ache => ache.first_decay <= decay)
 }
 
 pub type Temper = steady | timid | thrifty
