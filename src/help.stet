@@ -27,6 +27,10 @@ pub fn text() -> Text {
 
     Quick work seats {seats_after(0, :quick)}, and costs {-Style.quick.talk} point of repute a tooth. Gentle work seats {seats_after(0, :gentle)},
     and earns {Style.gentle.talk} points a tooth. A ride of more than one leg leaves fewer seats.
+
+    Your rivals never see your prices, but they watch your route. If you keep to a
+    stride, repeat a circuit or always chase the worst aches, one may slip in on the
+    eve of market day. Few walk to town for that: it costs them {Day.eve.pence_per_leg}d a leg.
     """
 }
 

@@ -1,5 +1,6 @@
 // What's common knowledge as a week begins. The player and the rivals plan from the same news, and
 // it has no prices and no takings in it.
+import ./forecast { Forecast, Ride }
 import ./offers { Barber, Standing }
 import ./towns { Town }
 import ./villagers { Ache, Villager }
@@ -7,7 +8,12 @@ import ./villagers { Ache, Villager }
 // How many in one town have one kind of ache.
 pub data Sufferers { home: Town, ache: Ache, count: Size }
 
-pub data News { weeks_left: Size, sufferers: List<Sufferers>, standings: [Standing; 4] }
+pub data News {
+  weeks_left: Size,
+  sufferers: List<Sufferers>,
+  standings: [Standing; 4],
+  your_rides: List<Ride>,
+}
 
 pub fn survey(villagers: [Villager]) -> List<Sufferers> {
   Town.all.flat_map(home => Ache.all.map(ache => {
@@ -21,3 +27,11 @@ pub fn News.standing(self, barber: Barber) -> Standing { @standings[Int(barber)]
 pub fn News.count(self, home: Town, ache: Ache) -> Size {
   @sufferers.sum(group => if group.home == home and group.ache == ache { group.count } else { 0 })
 }
+
+// Returns the town where there's most relief to be sold.
+pub fn News.sorest_town(self) -> Town {
+  Town.all.max_by(town => Ache.all.sum(ache => ache.relief * @count(town, ache)))
+    else panic("there are towns")
+}
+
+pub fn News.forecast(self) -> Forecast? { forecast.next_town(@your_rides, @sorest_town()) }

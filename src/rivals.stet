@@ -6,25 +6,49 @@ import ./villagers { Temper, Tooth, Villager }
 
 // `counts_on` is the share of willing villagers that a rival expects to turn up. One who counts on
 // fewer asks less, to fill the seats.
-table Rival | barber: Barber | styles: [Style]   | counts_on: F64 {
-  fox       | :fox           | [:quick, :gentle] | 0.9
-  widow     | :widow         | [:gentle]         | 1.0
-  hob       | :hob           | [:quick]          | 0.7
+// `proof_needed` is how confident a forecast has to be before the rival will bet a week on it.
+table Rival | barber: Barber | styles: [Style]   | counts_on: F64 | proof_needed: Int {
+  fox       | :fox           | [:quick, :gentle] | 0.9            | 3
+  widow     | :widow         | [:gentle]         | 1.0            | 6
+  hob       | :hob           | [:quick]          | 0.7            | 5
 }
+
+// To spoil the player's market, a rival will settle for this share of their best prospect.
+const least_share_for_spite = 0.6
 
 // A visit, and the pence that a rival expects from it.
 data Prospect { visit: Visit, takings: F64 }
 
 // The rivals set out in turn, so each knows where the earlier ones are going, though not what
-// they'll charge.
+// they'll charge. One who is slipping in ahead of the player goes first.
 pub fn visits(news: News) -> List<Visit> {
   var chosen = List<Visit>()
+  if ambush(news) is some(visit) { chosen.push(visit) }
   for rival in Rival.all {
+    if chosen.any(visit => visit.barber == rival.barber) { continue }
     contested = chosen.map(visit => visit.plan.town)
     chosen.push(rival.best_prospect(news, Town.all, :market, contested).visit)
   }
 
   chosen
+}
+
+// Returns a visit to the player's forecast town on the eve of market day. Of the rivals who trust
+// the forecast, it's made by the one who gives up least by it.
+fn ambush(news: News) -> Visit? {
+  forecast = try news.forecast()
+  var best: Visit? = none, best_share = least_share_for_spite
+  for rival in Rival.all {
+    if forecast.confidence < rival.proof_needed { continue }
+    early = rival.best_prospect(news, [forecast.town], :eve, [])
+    usual = rival.best_prospect(news, Town.all, :market, [])
+    if early.takings > best_share * usual.takings {
+      best = early.visit
+      best_share = early.takings / usual.takings
+    }
+  }
+
+  best
 }
 
 fn Rival.best_prospect(self, news: News, towns: [Town], day: Day, contested: [Town]) -> Prospect {

@@ -1,3 +1,4 @@
+import ./forecast { Ride }
 import ./news { survey }
 import ./offers { Standing }
 import ./samples { throbbing }
@@ -5,7 +6,7 @@ import ./samples { throbbing }
 // Every barber is in Acheford.
 fn news_of(villagers: [Villager]) -> News {
   standings = [Standing { town: :acheford, reputation: 20 }; 4]
-  News { weeks_left: 5, sufferers: survey(villagers), standings }
+  News { weeks_left: 5, sufferers: survey(villagers), standings, your_rides: [] }
 }
 
 fn crowd(home: Town, count: Size, decay: Int = 3) -> List<Villager> {
@@ -34,4 +35,24 @@ test "rivals charge more for worse aches, and for fuller purses" {
     expect visits(news_of(crowd(:fangfoss, 12, decay: 0)))[rival].plan.price < dear
     expect visits(news_of(crowd(:bridgework, 12, decay: 6)))[rival].plan.price < dear
   }
+}
+
+// The player has stayed in Acheford for this many weeks.
+fn after_staying(weeks: Size, villagers: [Villager]) -> News {
+  ride = Ride { from: :acheford, to: :acheford, sorest: :dentdale }
+  News { ..news_of(villagers), your_rides: List.filled(weeks, ride) }
+}
+
+fn early_towns(news: News) -> List<Town> {
+  visits(news).filter(visit => visit.day == :eve).map(visit => visit.plan.town)
+}
+
+test "one rival slips in ahead of a player whose habit has shown" {
+  villagers = crowd(:acheford, 10) + crowd(:fangfoss, 10)
+  expect early_towns(after_staying(each(0, 1), villagers)) == []
+  expect early_towns(after_staying(each(2..6), villagers)) == [:acheford]
+}
+
+test "no rival wastes a week on a town with nothing to steal" {
+  expect early_towns(after_staying(5, crowd(:fangfoss, each(0, 10)))) == []
 }

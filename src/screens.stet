@@ -15,6 +15,8 @@ pub fn welcome(seed: Int) -> Text {
 
     Six towns lie on a ring road, and everyone in them has one bad tooth. You have
     {weeks_in_season} market days and a pair of pliers. The barber who takes the most pence wins.
+    Against you ride Widow Clove, who is gentle and dear; Hasty Hob, who is neither;
+    and Doctor Fox, who would very much like to know where you're going next.
     Type "help" to learn how villagers choose, or "quit" to close the season.
     """
 }

@@ -1,6 +1,7 @@
 // The state of a game, and how a week changes it.
 import arrays
 import random
+import ./forecast { Ride }
 import ./market { Choices }
 import ./news { News, survey }
 import ./offers { Barber, Day, Offer, Plan, Standing, Visit, first_reputation, reputation_after }
@@ -14,6 +15,7 @@ pub type Season {
   pub readonly villagers: List<Villager>,
   pub readonly sales: List<Offer>,  // The offer that was taken, for each tooth pulled so far.
   standings: [Standing; 4],
+  your_rides: List<Ride>,
   opening_money: Int,
 }
   // Money is neither made nor lost.
@@ -50,6 +52,7 @@ pub fn Season.among(take villagers: List<Villager>) -> Season {
     opening_money: villagers.sum(villager => villager.purse),
     villagers,
     sales: [],
+    your_rides: [],
     standings: arrays.map(Barber.all, barber => Standing {
       town: barber.home,
       reputation: first_reputation,
@@ -71,7 +74,12 @@ pub fn Season.standing(self, barber: Barber) -> Standing { @standings[Int(barber
 pub fn Season.news(self) -> News {
   require not @is_over()
 
-  News { weeks_left: @weeks_left(), sufferers: survey(@villagers), standings: @standings }
+  News {
+    weeks_left: @weeks_left(),
+    sufferers: survey(@villagers),
+    standings: @standings,
+    your_rides: @your_rides,
+  }
 }
 
 pub fn Season.teeth(self, barber: Barber) -> Size { @sales.count(sale => sale.barber == barber) }
@@ -110,10 +118,12 @@ pub fn Season.play_week(edit self, plan: Plan) -> WeekReport {
 
   theirs = @rival_offers()
   your_offer = Visit { barber: :you, plan, day: :market }.offer(@standing(:you))
+  ride = Ride { from: @standing(:you).town, to: plan.town, sorest: @news().sorest_town() }
   weeks_left = @weeks_left()
   eve = @work(on_day(theirs, :eve), weeks_left)
   market = @work([your_offer] + on_day(theirs, :market), weeks_left)
   for edit villager in @villagers { villager.rot(1) }
+  @your_rides.push(ride)
   @weeks_played += 1
   WeekReport { eve, market }
 }

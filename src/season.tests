@@ -27,3 +27,15 @@ test "a season has twelve weeks, and a seed repeats it" {
   expect weeks == 12
   expect season.takings(:you) == 6 * season.teeth(:you) > 0
 }
+
+test "a rival who has forecast your town takes its customers the day before" {
+  // These teeth begin to ache in the fourth week.
+  var season = Season.among(List.filled(6, Villager { ..throbbing, tooth: :rotting(-3) }))
+  plan = Plan { town: :acheford, price: 0, style: :gentle }
+  for _ in 0..3 { _ = season.play_week(plan) }
+  report = season.play_week(plan)
+  expect report.eve.offers.map(offer => offer.plan.town) == [:acheford]
+
+  stolen = market.customers(report.eve.choices, report.eve.offers[0])
+  expect stolen > 1 and season.teeth(:you) == 6 - stolen
+}

@@ -1,0 +1,42 @@
+// Guesses the player's next town, by trying a few habits against the weeks gone by.
+import ./towns { Town }
+
+// One of the player's journeys. `sorest` is the town that ached most when they set out.
+pub data Ride { from: Town, to: Town, sorest: Town }
+
+pub type Habit = keeps_stride | retraces_route | chases_aches
+
+// A habit scores for each of the last three weeks that it would have called, latest first.
+const points_for_hit = [3, 2, 1]
+
+// `confidence` is the habit's score, from 1 to 6.
+pub data Forecast { town: Town, habit: Habit, confidence: Int }
+
+fn Habit.guess(self, earlier: [Ride], from: Town, sorest: Town) -> Town? {
+  match self {
+    :keeps_stride => earlier.last().map(ride => from.ahead(ride.from.stride_to(ride.to)))
+    :retraces_route => earlier.last_where(ride => ride.from == from)?.to
+    :chases_aches => sorest
+  }
+}
+
+fn Habit.score(self, rides: [Ride]) -> Int {
+  var score = 0
+  for weeks_ago, points in points_for_hit {
+    at = rides.size - 1 - weeks_ago
+    ride = rides.get(at) else break
+    if @guess(rides[..at], ride.from, ride.sorest) == ride.to { score += points }
+  }
+
+  score
+}
+
+// Returns none if no habit has fitted lately.
+pub fn next_town(rides: [Ride], sorest: Town) -> Forecast? {
+  from = (try rides.last()).to
+  forecasts = Habit.all.filter_map(habit => {
+    Forecast { town: try habit.guess(rides, from, sorest), habit, confidence: habit.score(rides) }
+  })
+
+  forecasts.filter(each => each.confidence > 0).max_by(each => each.confidence)
+}

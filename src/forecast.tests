@@ -1,0 +1,38 @@
+// Returns the rides along a route of initials. Fangfoss always aches most.
+fn rides_along(route: Str) -> List<Ride> {
+  towns = route.bytes.map(initial => Town.all[Int(initial - 'a')])
+  List.filled_by(towns.size - 1, at => Ride {
+    from: towns[at],
+    to: towns[at + 1],
+    sorest: :fangfoss,
+  })
+}
+
+fn after(route: Str) -> Forecast? { next_town(rides_along(route), :fangfoss) }
+
+test "there's no forecast until a habit has shown" {
+  expect after(each("a", "ab", "abdceb")) is none
+}
+
+test "a steady tour is forecast with growing confidence, either way round" {
+  expect after("abc") == Forecast { town: :dentdale, habit: :keeps_stride, confidence: 3 }
+  expect after("abcd") == Forecast { town: :eyetooth, habit: :keeps_stride, confidence: 5 }
+  expect after("edcba") == Forecast { town: :fangfoss, habit: :keeps_stride, confidence: 6 }
+}
+
+test "staying put is forecast" { expect after("accc")?.town == :crownhill }
+
+test "a route that repeats is forecast" {
+  expect after("adcadca") == Forecast { town: :dentdale, habit: :retraces_route, confidence: 6 }
+}
+
+test "a player who follows the aches is expected where they're worst" {
+  rides = [Ride { from: :acheford, to: :dentdale, sorest: :dentdale }]
+  expect next_town(rides, :bridgework)
+    == Forecast { town: :bridgework, habit: :chases_aches, confidence: 3 }
+}
+
+test "breaking a habit shakes the forecast, and old weeks are forgotten" {
+  expect after("abcdeb")?.confidence == 3
+  expect after("abcdecbe") is none
+}
