@@ -26,7 +26,7 @@ pub fn text() -> Text {
     An ache worsens every three weeks. A pulled tooth is gone for good.
 
     Quick work seats {seats_after(0, :quick)}, and costs {-Style.quick.talk} point of repute a tooth. Gentle work seats {seats_after(0, :gentle)},
-    and earns {Style.gentle.talk} points a tooth. A ride of more than one leg leaves fewer seats.
+    and earns {Style.gentle.talk} point a tooth. A ride of more than one leg leaves fewer seats.
 
     Your rivals never see your prices, but they watch your route. If you keep to a
     stride, repeat a circuit or always chase the worst aches, one may slip in on the

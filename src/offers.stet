@@ -13,13 +13,13 @@ pub table Barber | title: Str    | nickname: Str | home: Town {
 // `talk` is what each pull does to the barber's reputation.
 pub table Style | hours_per_tooth: Int | talk: Int {
   quick         | 1                    | -1
-  gentle        | 2                    | 2
+  gentle        | 2                    | 1
 }
 
 // A walk costs a villager less on market day, when there are other reasons to go to town.
 pub table Day | pence_per_leg: Int {
-  eve         | 6
-  market      | 3
+  eve         | 8
+  market      | 4
 }
 
 pub const best_reputation = 60
@@ -70,9 +70,9 @@ test "quick work and a short ride leave time for more teeth" {
 }
 
 test "gentle work builds a reputation, and quick work spends it" {
-  expect reputation_after(20, :gentle, 5) == 30
+  expect reputation_after(20, :gentle, 5) == 25
   expect reputation_after(20, :quick, 7) == 13
   expect reputation_after(20, :quick, 0) == 20
-  expect reputation_after(55, :gentle, 5) == 60
+  expect reputation_after(58, :gentle, 5) == 60
   expect reputation_after(3, :quick, 10) == 0
 }

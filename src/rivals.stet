@@ -13,11 +13,11 @@ table Rival | barber: Barber | styles: [Style]   | counts_on: F64 | proof_needed
   hob       | :hob           | [:quick]          | 0.7            | 5
 }
 
-// To spoil the player's market, a rival will settle for this share of their best prospect.
-const least_share_for_spite = 0.6
+// What it's worth to a rival, over and above the fee, to take a customer from under the player.
+const spite_per_tooth = 4
 
-// A visit, and the pence that a rival expects from it.
-data Prospect { visit: Visit, takings: F64 }
+// A visit, and what a rival expects it to be worth, in pence.
+data Prospect { visit: Visit, worth: F64 }
 
 // The rivals set out in turn, so each knows where the earlier ones are going, though not what
 // they'll charge. One who is slipping in ahead of the player goes first.
@@ -34,17 +34,17 @@ pub fn visits(news: News) -> List<Visit> {
 }
 
 // Returns a visit to the player's forecast town on the eve of market day. Of the rivals who trust
-// the forecast, it's made by the one who gives up least by it.
+// the forecast, it's made by the one who gains most by it.
 fn ambush(news: News) -> Visit? {
   forecast = try news.forecast()
-  var best: Visit? = none, best_share = least_share_for_spite
+  var best: Visit? = none, best_gain = 0.0
   for rival in Rival.all {
     if forecast.confidence < rival.proof_needed { continue }
     early = rival.best_prospect(news, [forecast.town], :eve, [])
-    usual = rival.best_prospect(news, Town.all, :market, [])
-    if early.takings > best_share * usual.takings {
+    gain = early.worth - rival.best_prospect(news, Town.all, :market, []).worth
+    if gain > best_gain {
       best = early.visit
-      best_share = early.takings / usual.takings
+      best_gain = gain
     }
   }
 
@@ -62,7 +62,7 @@ fn Rival.best_prospect(self, news: News, towns: [Town], day: Day, contested: [To
     }
   }
 
-  prospects.max_by(prospect => prospect.takings) else panic("a rival has a town and a style")
+  prospects.max_by(prospect => prospect.worth) else panic("a rival has a town and a style")
 }
 
 fn Rival.prospect(self, news: News, visit: Visit, contested: [Town]) -> Prospect {
@@ -73,7 +73,8 @@ fn Rival.prospect(self, news: News, visit: Visit, contested: [Town]) -> Prospect
     customers += share * @counts_on * expected_customers(group, offer, news.weeks_left)
   }
 
-  Prospect { visit, takings: min(customers, F64(offer.seats)) * F64(offer.plan.price) }
+  per_tooth = offer.plan.price + if visit.day == :eve { spite_per_tooth } else { 0 }
+  Prospect { visit, worth: min(customers, F64(offer.seats)) * F64(per_tooth) }
 }
 
 // Returns how much of a town's trade a rival expects to win. Those who have to walk may find

@@ -7,7 +7,7 @@ test "a week moves the barber, fills their purse and changes their reputation" {
 
   // The ride of two legs left time for four teeth.
   expect season.teeth(:you) == 4 and season.takings(:you) == 12
-  expect season.standing(:you) == Standing { town: :crownhill, reputation: 28 }
+  expect season.standing(:you) == Standing { town: :crownhill, reputation: 24 }
 }
 
 test "a tooth that isn't pulled gets a week worse" {

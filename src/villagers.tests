@@ -20,8 +20,8 @@ test "an ache worsens every three weeks, until the tooth is pulled" {
 test "the ache and the reputation are weighed against the fee, the walk and the dread" {
   expect throbbing.gain(offer(:you, 4)) == 7
   expect throbbing.gain(Offer { ..offer(:you, 4), reputation: 39 }) == 10
-  expect throbbing.gain(offer(:you, 4, town: :eyetooth)) == 1
-  expect throbbing.gain(Offer { ..offer(:you, 4, town: :fangfoss), day: :eve }) == 1
+  expect throbbing.gain(offer(:you, 4, town: :eyetooth)) == -1
+  expect throbbing.gain(Offer { ..offer(:you, 4, town: :fangfoss), day: :eve }) == -1
   expect throbbing.gain(offer(:you, 4, :quick)) == 6
   expect Villager { ..throbbing, temper: :timid }.gain(offer(:you, 4, :quick)) == 1
   expect Villager { ..throbbing, temper: :timid }.gain(offer(:you, 4)) == 7
@@ -39,8 +39,8 @@ test "a villager pays up to what relief is worth, and up to their last penny" {
 }
 
 test "a villager walks only if it saves more than the walk costs" {
-  expect chosen_barber(throbbing, [offer(:you, 8), offer(:hob, 6, town: :fangfoss)]) == "you"
-  expect chosen_barber(throbbing, [offer(:you, 8), offer(:hob, 4, town: :fangfoss)]) == "hob"
+  expect chosen_barber(throbbing, [offer(:you, 8), offer(:hob, 5, town: :fangfoss)]) == "you"
+  expect chosen_barber(throbbing, [offer(:you, 8), offer(:hob, 3, town: :fangfoss)]) == "hob"
 }
 
 test "a villager settles for a worse offer if they can't pay for the better" {

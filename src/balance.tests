@@ -1,0 +1,71 @@
+// Plays whole seasons with simple strategies, to check that the game rewards what it should.
+import ./news { News }
+import ./offers { Barber, Plan }
+import ./season { Season }
+import ./towns { Town }
+import ./villagers { Ache }
+
+const seasons = 12
+
+type Route = stays | tours | dodges
+
+fn Route.next_town(self, news: News) -> Town {
+  here = news.standing(:you).town
+  match self {
+    :stays => :fangfoss
+    :tours => here.ahead(1)
+    :dodges => {
+      unexpected = Town.all.filter(town => town != news.forecast()?.town)
+      unexpected.max_by(town => appeal(news, here, town)) else panic("there are other towns")
+    }
+  }
+}
+
+fn appeal(news: News, here: Town, town: Town) -> Int {
+  relief = Ache.all.sum(ache => ache.relief * news.count(town, ache))
+  relief * town.wealth.most * (6 - max(here.legs_to(town), 1))
+}
+
+data Record { wins: [Int; 4] = [0; 4], takings: Int = 0, ambushes: Int = 0 }
+
+// The player asks more in richer towns, and works gently until the last `quick_weeks`.
+fn record_of(route: Route, quick_weeks: Int = 0) -> Record {
+  var record = Record {}
+  for seed in 0..seasons {
+    var season = Season.new(seed)
+    while not season.is_over() {
+      town = route.next_town(season.news())
+      report = season.play_week(Plan {
+        town,
+        price: 3 + town.wealth.most / 4,
+        style: if season.weeks_left() < quick_weeks { :quick } else { :gentle },
+      })
+
+      record.ambushes += report.eve.offers.count(offer => offer.plan.town == town)
+    }
+
+    record.takings += season.takings(:you)
+    for barber in season.leaders() { record.wins[Int(barber)] += 1 }
+  }
+
+  record
+}
+
+test "a player who is easy to forecast is often ambushed, and seldom wins" {
+  record = record_of(each(Route.stays, Route.tours))
+  expect record.ambushes >= 3 * seasons
+  expect record.wins[Int(Barber.you)] <= seasons / 4
+}
+
+test "every rival wins some seasons" { expect record_of(:tours).wins[1..].all(wins => wins > 0) }
+
+test "a player who dodges the forecast is never ambushed, and usually wins" {
+  record = record_of(:dodges)
+  expect record.ambushes == 0
+  expect record.wins[Int(Barber.you)] > seasons / 2
+}
+
+test "it pays to build a reputation first, and spend it at the end" {
+  mixed = record_of(:dodges, quick_weeks: 3).takings
+  expect mixed > record_of(:dodges, quick_weeks: each(0, 12)).takings
+}
