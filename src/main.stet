@@ -4,6 +4,7 @@
 import cli
 import io
 import ./commands
+import ./gossip
 import ./help
 import ./offers { Plan }
 import ./screens
@@ -40,9 +41,11 @@ fn play(seed: Int) {
   var season = Season.new(seed), input = io.stdin()
   Console.print(screens.welcome(seed))
   while not season.is_over() {
-    plan = ask_for_plan(edit input, screens.board(season.news())) else break
+    news = season.news()
+    plan = ask_for_plan(edit input, screens.board(news)) else break
     report = season.play_week(plan)
     Console.print(screens.week(report, season))
+    Console.print("\n" + gossip.lines(news, report).join("\n"))
   }
 
   Console.print(screens.closing(season))

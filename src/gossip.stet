@@ -1,0 +1,81 @@
+// What the player hears after market day, so that they can learn from it.
+import ./forecast { Habit }
+import ./market
+import ./news { News }
+import ./offers { Barber, Offer }
+import ./season { WeekReport }
+import ./villagers { Villager }
+
+// Why a villager with an ache went to nobody.
+table Excuse   | words: Str {
+  no_seat      | "would have come, but you had no seat left"
+  holding_out  | "held out for a cheaper visitor"
+  too_poor     | "couldn't pay your price"
+  not_worth_it | "thought the ache the lesser evil"
+}
+
+table rumor(habit: Habit) -> Str {
+  :keeps_stride   => "each week you ride just as you did the last"
+  :retraces_route => "you always take the same road"
+  :chases_aches   => "you always go where it hurts most"
+}
+
+fn excuse(villager: Villager, yours: Offer, weeks_left: Size) -> Excuse {
+  if not villager.could_take(yours) { return :too_poor }
+  if villager.gain(yours) < 0 { return :not_worth_it }
+  if villager.finds_worthwhile(yours, weeks_left) { :no_seat } else { :holding_out }
+}
+
+// `news` is from the start of the week.
+pub fn lines(news: News, report: WeekReport) -> List<Text> {
+  yours = report.market.offers[0]
+  ambush_lines(news, report, yours) + town_lines(news, report, yours)
+}
+
+fn ambush_lines(news: News, report: WeekReport, yours: Offer) -> List<Text> {
+  early = report.eve.offers.first() else return []
+  forecast = news.forecast() else panic("a rival only slips in on a forecast")
+  rival = early.barber.title
+  town = early.plan.town.title
+  if early.plan.town != yours.plan.town {
+    return ["{rival} hurried to {town} to get there before you, and guessed wrong."]
+  }
+
+  ["{rival} slipped into {town} a day ahead of you!", "The word is that {rumor(forecast.habit)}."]
+}
+
+// Accounts for everyone in the player's town who began the week with an ache.
+fn town_lines(news: News, report: WeekReport, yours: Offer) -> List<Text> {
+  var served_by = List<Barber>(), excuses = List<Excuse>()
+  for at, villager in report.eve.villagers {
+    if villager.home != yours.plan.town or not villager.is_aching() { continue }
+    match report.eve.choices[at] else report.market.choices[at] {
+      some(offer) => served_by.push(offer.barber)
+      none => excuses.push(excuse(villager, yours, news.weeks_left))
+    }
+  }
+
+  aching = served_by.size + excuses.size
+  town = yours.plan.town.title
+  var told: List<Text> = [
+    if aching == 0 { "Nobody ached in {town}." } else { "Of the {aching} who ached in {town}:" },
+  ]
+
+  for barber in Barber.all {
+    words = if barber == :you { "sat in your chair" } else { "went to {barber.title}" }
+    tally(edit told, served_by.count(each => each == barber), words)
+  }
+
+  for reason in Excuse.all {
+    tally(edit told, excuses.count(each => each == reason), reason.words)
+  }
+
+  locals = served_by.count(each => each == :you)
+  walkers = market.customers(report.market.choices, yours) - locals
+  if walkers > 0 { told.push("{walkers} walked in from elsewhere to see you.") }
+  told
+}
+
+fn tally(edit told: List<Text>, count: Size, words: Str) {
+  if count > 0 { told.push("{"{count}".pad_start(4)} {words}") }
+}

@@ -1,0 +1,61 @@
+import ./offers { Plan }
+import ./samples { offer, throbbing }
+import ./season { DayReport, Season }
+
+fn day(edit villagers: List<Villager>, take offers: List<Offer>) -> DayReport {
+  morning = copy villagers
+  DayReport { choices: market.trade(edit villagers, offers, 9), offers, villagers: morning }
+}
+
+fn heard(take villagers: List<Villager>, market_offers: List<Offer>) -> List<Text> {
+  news = Season.among(villagers).news()
+  eve = day(edit villagers, [])
+  lines(news, WeekReport { eve, market: day(edit villagers, market_offers) })
+}
+
+test "everyone who ached in your town is accounted for" {
+  villagers: List<Villager> = [
+    throbbing,
+    Villager { ..throbbing, home: :bridgework, tooth: :rotting(6) },
+    throbbing,
+    throbbing,
+    Villager { ..throbbing, temper: :thrifty },
+    Villager { ..throbbing, purse: 7 },
+    Villager { ..throbbing, tooth: :rotting(0) },
+    Villager { ..throbbing, tooth: :pulled },
+  ]
+
+  offers: List<Offer> = [Offer { ..offer(:you, 8), seats: 2 }, Offer { ..offer(:hob, 2), seats: 1 }]
+  expect heard(villagers, offers) == [
+    "Of the 6 who ached in Acheford:",
+    "   1 sat in your chair",
+    "   1 went to Hasty Hob",
+    "   1 would have come, but you had no seat left",
+    "   1 held out for a cheaper visitor",
+    "   1 couldn't pay your price",
+    "   1 thought the ache the lesser evil",
+    "1 walked in from elsewhere to see you.",
+  ]
+}
+
+test "an empty town" {
+  expect heard([], [offer(:you, 8)]) == ["Nobody ached in Acheford."]
+}
+
+test "you hear of an ambush, whether it worked or not" {
+  // These teeth begin to ache in the fifth week, by when the player is expected to stay.
+  var season = Season.among(List.filled(6, Villager { ..throbbing, tooth: :rotting(-4) }))
+  stay = Plan { town: :acheford, price: 9, style: :gentle }
+  for _ in 0..4 { _ = season.play_week(stay) }
+
+  news = season.news()
+  moves_on = each(false, true)
+  told =
+    lines(news, season.play_week(if moves_on { Plan { ..stay, town: :dentdale } } else { stay }))
+  if moves_on {
+    expect told[0].ends_with(" hurried to Acheford to get there before you, and guessed wrong.")
+  } else {
+    expect told[0].ends_with(" slipped into Acheford a day ahead of you!")
+    expect told[1] == "The word is that each week you ride just as you did the last."
+  }
+}
