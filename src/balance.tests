@@ -1,6 +1,6 @@
 // Plays whole seasons with simple strategies, to check that the game rewards what it should.
 import ./news { News }
-import ./offers { Barber, Plan }
+import ./offers { Barber, Plan, Style, trust }
 import ./season { Season }
 import ./towns { Town }
 import ./villagers { Ache }
@@ -23,24 +23,29 @@ fn Route.next_town(self, news: News) -> Town {
 
 fn appeal(news: News, here: Town, town: Town) -> Int {
   relief = Ache.all.sum(ache => ache.relief * news.count(town, ache))
-  relief * town.wealth.most * (6 - max(here.legs_to(town), 1))
+  relief * news.mean_purse(town) * (6 - max(here.legs_to(town), 1))
+}
+
+// Returns what a twinge is worth, less a cut to fill a quick worker's seats, if the town can pay
+// it.
+fn fair_price(news: News, town: Town, style: Style) -> Int {
+  cut = if style == :quick { 3 } else { 0 }
+  worth = Ache.twinge.relief + trust(news.standing(:you).reputation)
+  min(worth - cut, news.mean_purse(town))
 }
 
 data Record { wins: [Int; 4] = [0; 4], takings: Int = 0, ambushes: Int = 0 }
 
-// The player asks more in richer towns, and works gently until the last `quick_weeks`.
+// The player works gently until the last `quick_weeks`.
 fn record_of(route: Route, quick_weeks: Int = 0) -> Record {
   var record = Record {}
   for seed in 0..seasons {
     var season = Season.new(seed)
     while not season.is_over() {
-      town = route.next_town(season.news())
-      report = season.play_week(Plan {
-        town,
-        price: 3 + town.wealth.most / 4,
-        style: if season.weeks_left() < quick_weeks { :quick } else { :gentle },
-      })
-
+      news = season.news()
+      town = route.next_town(news)
+      style: Style = if news.weeks_left < quick_weeks { :quick } else { :gentle }
+      report = season.play_week(Plan { town, price: fair_price(news, town, style), style })
       record.ambushes += report.eve.offers.count(offer => offer.plan.town == town)
     }
 

@@ -1,6 +1,5 @@
 // The rules, for the player. The numbers come from the tables that the game plays by.
 import ./offers { Day, Style, best_reputation, points_per_penny, seats_after }
-import ./towns { Wealth }
 import ./villagers { Ache, dread, most_patience }
 
 pub fn text() -> Text {
@@ -22,7 +21,7 @@ pub fn text() -> Text {
     worth less than nothing. The thrifty hold out for {most_patience}d to spare, until the season
     nears its end. About a third are timid, and a third thrifty.
 
-    Purses are {purses()}.
+    The table counts each town's aches, and gives the mean purse of those who ache.
     An ache worsens every three weeks. A pulled tooth is gone for good.
 
     Quick work seats {seats_after(0, :quick)}, and costs {-Style.quick.talk} point of repute a tooth. Gentle work seats {seats_after(0, :gentle)},
@@ -32,8 +31,4 @@ pub fn text() -> Text {
     stride, repeat a circuit or always chase the worst aches, one may slip in on the
     eve of market day. Few walk to town for that: it costs them {Day.eve.pence_per_leg}d a leg.
     """
-}
-
-fn purses() -> Text {
-  Wealth.all.map(wealth => "{wealth.name} ({wealth.least}-{wealth.most}d)").join(", ")
 }

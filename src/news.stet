@@ -1,7 +1,7 @@
 // What's common knowledge as a week begins. The player and the rivals plan from the same news, and
 // it has no prices and no takings in it.
 import ./forecast { Forecast, Ride }
-import ./offers { Barber, Standing }
+import ./offers { Barber, Pence, Standing }
 import ./towns { Town }
 import ./villagers { Ache, Villager }
 
@@ -11,6 +11,7 @@ pub data Sufferers { home: Town, ache: Ache, count: Size }
 pub data News {
   weeks_left: Size,
   sufferers: List<Sufferers>,
+  mean_purses: List<Pence>,
   standings: [Standing; 4],
   your_rides: List<Ride>,
 }
@@ -21,6 +22,17 @@ pub fn survey(villagers: [Villager]) -> List<Sufferers> {
     Sufferers { home, ache, count }
   }))
 }
+
+// Returns the mean purse of those who ache in each town, or 0 where nobody does. It falls as a town
+// is picked over, since those who are left are often those who couldn't pay.
+pub fn mean_purses(villagers: [Villager]) -> List<Pence> {
+  Town.all.map(home => {
+    aching = villagers.filter(villager => villager.home == home and villager.is_aching())
+    if aching.is_empty() { 0 } else { aching.sum(villager => villager.purse) / aching.size }
+  })
+}
+
+pub fn News.mean_purse(self, town: Town) -> Pence { @mean_purses[Int(town)] }
 
 pub fn News.standing(self, barber: Barber) -> Standing { @standings[Int(barber)] }
 

@@ -70,7 +70,7 @@ fn Rival.prospect(self, news: News, visit: Visit, contested: [Town]) -> Prospect
   var customers = 0.0
   for group in news.sufferers {
     share = share_of_trade(group.home == visit.plan.town, contested.has(group.home))
-    customers += share * @counts_on * expected_customers(group, offer, news.weeks_left)
+    customers += share * @counts_on * expected_customers(news, group, offer)
   }
 
   per_tooth = offer.plan.price + if visit.day == :eve { spite_per_tooth } else { 0 }
@@ -86,15 +86,18 @@ table share_of_trade(is_local: Bool, is_contested: Bool) -> F64 {
   false | true  => 0.2
 }
 
-// A rival can't see tempers or purses, and so takes each as equally likely.
-fn expected_customers(group: Sufferers, offer: Offer, weeks_left: Size) -> F64 {
-  least = group.home.wealth.least
-  most = group.home.wealth.most
+// A rival can't see anyone's temper or purse. So each temper is taken as equally likely, and so is
+// each purse within half of the town's mean.
+fn expected_customers(news: News, group: Sufferers, offer: Offer) -> F64 {
   tooth = Tooth.rotting(group.ache.first_decay)
   willing = Temper.all.count(temper => {
-    Villager { home: group.home, temper, purse: most, tooth }.finds_worthwhile(offer, weeks_left)
+    well_off = Villager { home: group.home, temper, purse: Wealth.rich.most, tooth }
+    well_off.finds_worthwhile(offer, news.weeks_left)
   })
 
+  mean = news.mean_purse(group.home)
+  least = mean - mean / 2
+  most = mean + mean / 2
   can_pay = max(most - max(least, offer.plan.price) + 1, 0)
   F64(group.count * willing * can_pay) / F64(Temper.all.size * (most - least + 1))
 }

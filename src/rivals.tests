@@ -1,16 +1,23 @@
 import ./forecast { Ride }
-import ./news { survey }
+import ./news { mean_purses, survey }
 import ./offers { Standing }
 import ./samples { throbbing }
+import ./towns { Purse }
 
 // Every barber is in Acheford.
 fn news_of(villagers: [Villager]) -> News {
   standings = [Standing { town: :acheford, reputation: 20 }; 4]
-  News { weeks_left: 5, sufferers: survey(villagers), standings, your_rides: [] }
+  News {
+    weeks_left: 5,
+    sufferers: survey(villagers),
+    mean_purses: mean_purses(villagers),
+    standings,
+    your_rides: [],
+  }
 }
 
-fn crowd(home: Town, count: Size, decay: Int = 3) -> List<Villager> {
-  List.filled(count, Villager { ..throbbing, home, tooth: :rotting(decay) })
+fn crowd(home: Town, count: Size, decay: Int = 3, purse: Purse = 20) -> List<Villager> {
+  List.filled(count, Villager { ..throbbing, home, purse, tooth: :rotting(decay) })
 }
 
 test "each rival makes one visit in their own style, even when nobody aches" {
@@ -24,6 +31,11 @@ test "rivals go where the aches are" {
   expect visits(news_of(crowd(town, 12))).all(visit => visit.plan.town == town)
 }
 
+test "rivals pass over a rich town where only the poor still ache" {
+  chosen = visits(news_of(crowd(:fangfoss, 12, purse: 2) + crowd(:bridgework, 9, purse: 12)))
+  expect chosen[0].plan.town == :bridgework
+}
+
 test "a rival would sooner have a town to themselves" {
   chosen = visits(news_of(crowd(:crownhill, 6) + crowd(:fangfoss, 6)))
   expect chosen[0].plan.town != chosen[1].plan.town
@@ -33,7 +45,7 @@ test "rivals charge more for worse aches, and for fuller purses" {
   for rival in 0..3 {
     dear = visits(news_of(crowd(:fangfoss, 12, decay: 6)))[rival].plan.price
     expect visits(news_of(crowd(:fangfoss, 12, decay: 0)))[rival].plan.price < dear
-    expect visits(news_of(crowd(:bridgework, 12, decay: 6)))[rival].plan.price < dear
+    expect visits(news_of(crowd(:fangfoss, 12, decay: 6, purse: 6)))[rival].plan.price < dear
   }
 }
 

@@ -24,13 +24,13 @@ pub fn welcome(seed: Int) -> Text {
 pub fn board(news: News) -> Text {
   you = news.standing(:you)
   var rows: List<List<Text>> = [
-    ["Town", "Purses", "Twinge", "Throb", "Agony", "Seats q/g", "Now here"],
+    ["Town", "Purse", "Twinge", "Throb", "Agony", "Seats q/g", "Now here"],
   ]
   for town in Town.all {
     ride = you.town.legs_to(town)
     here = Barber.all.filter(barber => news.standing(barber).town == town)
     rows.push(
-      [town.title, town.wealth.name]
+      [town.title, "{news.mean_purse(town)}d"]
         + Ache.all.map(ache => count_or_dot(news.count(town, ache)))
         + ["{seats_after(ride, :quick)}/{seats_after(ride, :gentle)}"]
         + [here.map(barber => barber.nickname).join(", ")]
@@ -40,7 +40,7 @@ pub fn board(news: News) -> Text {
   """
 
     === Week {weeks_in_season - news.weeks_left} of {weeks_in_season} ===
-    {format_table(rows, [:left, :left, :right, :right, :right, :right]).trim_end()}
+    {format_table(rows, [:left, :right, :right, :right, :right, :right]).trim_end()}
     Your reputation is {you.reputation}, which is worth {trust(you.reputation)}d to a customer.
     """
 }

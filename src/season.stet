@@ -3,7 +3,7 @@ import arrays
 import random
 import ./forecast { Ride }
 import ./market { Choices }
-import ./news { News, survey }
+import ./news { News, mean_purses, survey }
 import ./offers { Barber, Day, Offer, Plan, Standing, Visit, first_reputation, reputation_after }
 import ./rivals
 import ./villagers { Villager, populate }
@@ -77,6 +77,7 @@ pub fn Season.news(self) -> News {
   News {
     weeks_left: @weeks_left(),
     sufferers: survey(@villagers),
+    mean_purses: mean_purses(@villagers),
     standings: @standings,
     your_rides: @your_rides,
   }
