@@ -11,8 +11,8 @@ pub data Sufferers { home: Town, ache: Ache, count: Size }
 pub data News {
   weeks_left: Size,
   sufferers: List<Sufferers>,
-  mean_purses: List<Pence>,
-  standings: [Standing; 4],
+  mean_purses: List<Pence>,   // In the order of Town.all.
+  standings: List<Standing>,  // In the order of Barber.all.
   your_rides: List<Ride>,
 }
 

@@ -6,7 +6,7 @@ import ./towns { Purse }
 
 // Every barber is in Acheford.
 fn news_of(villagers: [Villager]) -> News {
-  standings = [Standing { town: :acheford, reputation: 20 }; 4]
+  standings = List.filled(4, Standing { town: :acheford, reputation: 20 })
   News {
     weeks_left: 5,
     sufferers: survey(villagers),

@@ -1,5 +1,4 @@
 // The state of a game, and how a week changes it.
-import arrays
 import random
 import ./forecast { Ride }
 import ./market { Choices }
@@ -14,7 +13,7 @@ pub type Season {
   pub readonly weeks_played: Size,
   pub readonly villagers: List<Villager>,
   pub readonly sales: List<Offer>,  // The offer that was taken, for each tooth pulled so far.
-  standings: [Standing; 4],
+  standings: List<Standing>,        // In the order of Barber.all.
   your_rides: List<Ride>,
   opening_money: Int,
 }
@@ -53,7 +52,7 @@ pub fn Season.among(take villagers: List<Villager>) -> Season {
     villagers,
     sales: [],
     your_rides: [],
-    standings: arrays.map(Barber.all, barber => Standing {
+    standings: Barber.all.map(barber => Standing {
       town: barber.home,
       reputation: first_reputation,
     }),
