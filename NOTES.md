@@ -17,3 +17,22 @@
 5. The takings are honest: every penny left a villager's purse, and went to the barber they chose.
 6. No barber pulls more teeth than the day has time for.
 7. A mistyped line never costs me a week.
+
+## Other rules that a player would notice
+- The game's `help` gives the numbers for aches, walks, styles, thrift and reputation.
+- A price is any whole number of pence from 0 up. Nobody has more than 26d.
+- Each town has 40 villagers, who earn nothing during the season. Barbers have no expenses.
+- Villagers queue in one order all season, which the seed sets, so someone from another town may get
+  a seat ahead of a local.
+- Of equally good offers, a villager takes the player's, and then the rival's who set out first.
+- An offer that's worth exactly nothing is taken, except by the thrifty. They hold out for 4d, or
+  for 1d for each week that's still to come if that's less.
+- A ride of two legs costs a fifth of the seats, and one of three legs two fifths.
+- Reputation starts at 20, stays between 0 and 60, is the same in every town, and changes only after
+  the day's work.
+- Rivals know the aches and mean purses that the player is shown, their own standing, the player's
+  past route, and where the rivals who set out before them are going.
+- At most one rival slips in each week, and only in the town that's forecast. They work on the eve
+  in place of market day. The forecast goes by the player's last three weeks.
+- An empty line shows the towns again. The end of the input closes the season, as `quit` does.
+- Barbers with equal takings share the win.
