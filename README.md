@@ -29,7 +29,7 @@ do, `look` shows the towns again, and `quit` closes the season early. In season 
 - A pulled tooth never aches again, and its owner never pays again.
 - No villager spends more than they have. A customer pays just the posted price, and loses the tooth.
 - Each day, a villager takes the best offer that still has a seat and that they can pay for, and
-  waits only if none is worth it. The sum that says what an offer is worth to them is only tested.
+  waits only if none is worth it. What an offer is worth to them is the sum that `help` gives.
 - Whatever town, price and style you choose, your rivals make the same offers that week.
 - The barbers' takings add up to just what the villagers have spent. That each fee is credited to
   the right barber is only tested.

@@ -31,10 +31,14 @@ pub fn Town.ahead(self, stride: Int) -> Town {
   Town.all[(Int(self) + stride).floor_mod(Town.all.size)]
 }
 
+pub spec fn distance(from: Town, to: Town) -> Int {
+  apart = (Int(from) - Int(to)).abs()
+  min(apart, 6 - apart)
+}
+
 // Returns how many legs it is to `other` by the shorter way round.
 pub fn Town.legs_to(self, other: Town) -> Legs {
-  spec apart = (Int(self) - Int(other)).abs()
-  claim result == min(apart, 6 - apart)
+  claim result == distance(self, other)
 
   min(@stride_to(other), other.stride_to(self))
 }

@@ -1,7 +1,7 @@
 // A villager, their one bad tooth, and how they choose a barber.
 import random
 import ./offers { Offer, Pence, Style, trust }
-import ./towns { Purse, Town }
+import ./towns { Purse, Town, distance }
 
 // `relief` is what it's worth to be rid of the ache, in pence.
 pub table Ache | relief: Int | first_decay: Int {
@@ -15,6 +15,7 @@ pub type Tooth = rotting(decay: Int) | pulled
 
 pub fn Tooth.ache(self) -> Ache? {
   claim if self == :pulled { result is none }
+  claim (result?.relief else 0) == pain(self)
 
   :rotting(decay) = self else return none
   Ache.all.last_where(ache => ache.first_decay <= decay)
@@ -53,15 +54,42 @@ pub fn populate(edit rng: random.Rng) -> List<Villager> {
   villagers
 }
 
-pub fn Villager.is_aching(self) -> Bool { @tooth.ache() is not none }
+// The sums that `help` tells the player, for claims to use. They spell out their own numbers, so
+// that a slip in the game's tables or functions can't change them too.
+pub spec fn pain(tooth: Tooth) -> Int {
+  :rotting(decay) = tooth else return 0
+  if decay < 0 { 0 } else if decay < 3 { 6 } else if decay < 6 { 11 } else { 17 }
+}
+
+pub spec fn worth(villager: Villager, offer: Offer) -> Int {
+  walk = distance(villager.home, offer.plan.town) * if offer.day == :eve { 8 } else { 4 }
+  fear = if offer.plan.style == :gentle { 0 } else if villager.temper == :timid { 6 } else { 1 }
+  pain(villager.tooth) + offer.reputation / 10 - walk - fear - offer.plan.price
+}
+
+pub spec fn is_worth_it(villager: Villager, offer: Offer, weeks_left: Int) -> Bool {
+  wanted = if villager.temper == :thrifty { min(weeks_left, 4) } else { 0 }
+  pain(villager.tooth) > 0
+    and offer.plan.price <= villager.purse
+    and worth(villager, offer) >= wanted
+}
+
+pub fn Villager.is_aching(self) -> Bool {
+  claim result == (pain(@tooth) > 0)
+
+  @tooth.ache() is not none
+}
 
 pub fn Villager.could_take(self, offer: Offer) -> Bool {
+  claim result == (pain(@tooth) > 0 and offer.plan.price <= @purse)
+
   @is_aching() and offer.plan.price <= @purse
 }
 
 // Returns what the villager would gain by the offer, in pence.
 pub fn Villager.gain(self, offer: Offer) -> Int {
   require @could_take(offer)
+  claim result == worth(self, offer)
 
   ache = @tooth.ache() else panic("only a villager with an ache could take an offer")
   walk = @home.legs_to(offer.plan.town) * offer.day.pence_per_leg
@@ -75,6 +103,8 @@ pub fn Villager.hope(self, weeks_left: Size) -> Pence {
 }
 
 pub fn Villager.finds_worthwhile(self, offer: Offer, weeks_left: Size) -> Bool {
+  claim result == is_worth_it(self, offer, weeks_left)
+
   @could_take(offer) and @gain(offer) >= @hope(weeks_left)
 }
 
@@ -90,6 +120,10 @@ pub fn Villager.choose(self, offers: [Offer], weeks_left: Size) -> Offer? {
 
   // Nobody takes an offer that they can't pay for, or for a tooth that's gone.
   claim if result is some(chosen) { chosen.plan.price <= @purse and @tooth != :pulled }
+
+  // Nobody with a quiet tooth is a customer, and the best of names adds only 6d to what they'll
+  // pay.
+  claim if result is some(chosen) { pain(@tooth) > 0 and chosen.plan.price <= pain(@tooth) + 6 }
 
   offers.filter(offer => @finds_worthwhile(offer, weeks_left)).max_by(offer => @gain(offer))
 }
@@ -113,6 +147,7 @@ pub proof fn the_dearer_twin_is_never_taken(
 pub fn Villager.rot(edit self, weeks: Size) {
   claim (@tooth == :pulled) == (old @tooth == :pulled)
   claim self == Villager { ..old self, tooth: @tooth }
+  claim if old @tooth is :rotting(decay) { @tooth is :rotting(worse) and worse == decay + weeks }
 
   if @tooth is :rotting(decay) { @tooth = :rotting(decay + weeks) }
 }
