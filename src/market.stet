@@ -1,6 +1,6 @@
 // One day's trade. The villagers choose in turn, among the offers that still have a seat.
 import ./offers { Barber, Offer, Pence }
-import ./villagers { Villager }
+import ./villagers { Villager, is_worth_it, worth }
 
 // The offer that each villager took, in the villagers' order, or none for one who waited.
 pub type Choices = List<Offer?>
@@ -44,6 +44,8 @@ pub fn trade(edit villagers: List<Villager>, offers: [Offer], weeks_left: Size) 
     result[at] == villager.choose(with_a_seat(offers, result[..at]), weeks_left)
   }
 
+  claim all_chose_best(old villagers, offers, weeks_left, result)
+
   // A customer pays the posted price and loses the tooth. Nothing happens to one who waits.
   claim every at, villager in old villagers { is_outcome(villager, result[at], villagers[at]) }
   claim villagers.sum(each => each.purse) + result.sum(choice => fee(choice))
@@ -63,6 +65,44 @@ pub fn trade(edit villagers: List<Villager>, offers: [Offer], weeks_left: Size) 
   }
 
   choices
+}
+
+pub spec fn has_seat(offer: Offer, earlier: [Offer?]) -> Bool {
+  earlier.count(taken => taken == offer) < offer.seats
+}
+
+// Says that the villager took the best offer that had a seat, or waited since none was worth it.
+pub spec fn chose_best(
+  villager: Villager,
+  offers: [Offer],
+  earlier: [Offer?],
+  weeks_left: Int,
+  choice: Offer?,
+) -> Bool {
+  match choice {
+    none => every offer in offers {
+      not (has_seat(offer, earlier) and is_worth_it(villager, offer, weeks_left))
+    }
+    some(chosen) => offers.has(chosen)
+      and has_seat(chosen, earlier)
+      and is_worth_it(villager, chosen, weeks_left)
+      and every other in offers {
+        if has_seat(other, earlier) and other.plan.price <= villager.purse {
+          worth(villager, other) <= worth(villager, chosen)
+        }
+      }
+  }
+}
+
+pub spec fn all_chose_best(
+  villagers: [Villager],
+  offers: [Offer],
+  weeks_left: Int,
+  choices: [Offer?],
+) -> Bool {
+  choices.size == villagers.size and every at, villager in villagers {
+    chose_best(villager, offers, choices[..at], weeks_left, choices[at])
+  }
 }
 
 pub spec fn is_outcome(before: Villager, choice: Offer?, after: Villager) -> Bool {

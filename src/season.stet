@@ -1,11 +1,11 @@
 // The state of a game, and how a week changes it.
 import random
 import ./forecast { Ride }
-import ./market { Choices }
+import ./market { Choices, all_chose_best, is_outcome }
 import ./news { News, mean_purses, survey }
 import ./offers { Barber, Day, Offer, Plan, Standing, Visit, first_reputation, reputation_after }
 import ./rivals
-import ./villagers { Villager, populate }
+import ./villagers { Villager, is_week_older, populate }
 
 pub const weeks_in_season = 12
 
@@ -39,6 +39,10 @@ spec fn may_become(before: Villager, after: Villager) -> Bool {
 // What happened on one day. `villagers` are as they were that morning.
 pub data DayReport { offers: List<Offer>, villagers: List<Villager>, choices: Choices }
 pub data WeekReport { eve: DayReport, market: DayReport }
+
+spec fn is_fair(day: DayReport, weeks_left: Int) -> Bool {
+  all_chose_best(day.villagers, day.offers, weeks_left, day.choices)
+}
 
 pub fn Season.new(seed: Int) -> Season {
   var rng = random.new(seed)
@@ -116,6 +120,24 @@ pub fn Season.play_week(edit self, plan: Plan) -> WeekReport {
   claim result.market.offers[1..] == on_day((old self).rival_offers(), :market)
   claim result.eve.offers == on_day((old self).rival_offers(), :eve)
 
+  // On both days, each villager takes the best of all that day's offers, or waits.
+  claim @weeks_played == old @weeks_played + 1
+  claim is_fair(result.eve, 12 - @weeks_played) and is_fair(result.market, 12 - @weeks_played)
+
+  // The report is what happened: each day begins where the last ended, and only a choice changes a
+  // purse or pulls a tooth.
+  claim result.eve.villagers == old @villagers and result.market.villagers.size == @villagers.size
+  claim every at, villager in old @villagers {
+    is_outcome(villager, result.eve.choices[at], result.market.villagers[at])
+  }
+
+  claim every at, villager in result.market.villagers {
+    match result.market.choices[at] {
+      none => is_week_older(villager, @villagers[at])
+      some(offer) => is_outcome(villager, offer, @villagers[at])
+    }
+  }
+
   theirs = @rival_offers()
   your_offer = Visit { barber: :you, plan, day: :market }.offer(@standing(:you))
   ride = Ride { from: @standing(:you).town, to: plan.town, sorest: @news().sorest_town() }
@@ -129,7 +151,11 @@ pub fn Season.play_week(edit self, plan: Plan) -> WeekReport {
 }
 
 fn Season.work(edit self, take offers: List<Offer>, weeks_left: Size) -> DayReport {
-  claim result.offers == old offers
+  claim result.offers == old offers and result.villagers == old @villagers
+  claim is_fair(result, weeks_left)
+  claim every at, villager in old @villagers {
+    is_outcome(villager, result.choices[at], @villagers[at])
+  }
 
   villagers = copy @villagers
   choices = market.trade(edit @villagers, offers, weeks_left)

@@ -144,6 +144,13 @@ pub proof fn the_dearer_twin_is_never_taken(
   claim villager.choose(offers, weeks_left) != dear
 }
 
+pub spec fn is_week_older(before: Villager, after: Villager) -> Bool {
+  :rotting(decay) = before.tooth else return after == before
+  after.tooth is :rotting(worse)
+    and worse == decay + 1
+    and after == Villager { ..before, tooth: after.tooth }
+}
+
 pub fn Villager.rot(edit self, weeks: Size) {
   claim (@tooth == :pulled) == (old @tooth == :pulled)
   claim self == Villager { ..old self, tooth: @tooth }
