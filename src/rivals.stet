@@ -22,6 +22,13 @@ data Prospect { visit: Visit, worth: F64 }
 // The rivals set out in turn, so each knows where the earlier ones are going, though not what
 // they'll charge. One who is slipping in ahead of the player goes first.
 pub fn visits(news: News) -> List<Visit> {
+  // Each rival makes just one visit, and none of them does so in the player's name.
+  claim every barber: Barber {
+    result.count(visit => visit.barber == barber) == if barber == :you { 0 } else { 1 }
+  }
+
+  claim result.count(visit => visit.day == :eve) <= 1
+
   var chosen = List<Visit>()
   if ambush(news) is some(visit) { chosen.push(visit) }
   for rival in Rival.all {
@@ -36,6 +43,8 @@ pub fn visits(news: News) -> List<Visit> {
 // Returns a visit to the player's forecast town on the eve of market day. Of the rivals who trust
 // the forecast, it's made by the one who gains most by it.
 fn ambush(news: News) -> Visit? {
+  claim if result is some(visit) { visit.barber != :you }
+
   forecast = try news.forecast()
   var best: Visit? = none, best_gain = 0.0
   for rival in Rival.all {
@@ -52,6 +61,8 @@ fn ambush(news: News) -> Visit? {
 }
 
 fn Rival.best_prospect(self, news: News, towns: [Town], day: Day, contested: [Town]) -> Prospect {
+  claim result.visit.barber == @barber and result.visit.day == day
+
   var prospects = List<Prospect>()
   for town in towns {
     for style in @styles {
@@ -66,6 +77,8 @@ fn Rival.best_prospect(self, news: News, towns: [Town], day: Day, contested: [To
 }
 
 fn Rival.prospect(self, news: News, visit: Visit, contested: [Town]) -> Prospect {
+  claim result.visit == visit
+
   offer = visit.offer(news.standing(@barber))
   var customers = 0.0
   for group in news.sufferers {

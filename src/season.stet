@@ -17,6 +17,8 @@ pub type Season {
   your_rides: List<Ride>,
   opening_money: Int,
 }
+  claim @standings.size == Barber.all.size
+
   // Money is neither made nor lost.
   claim @villagers.sum(villager => villager.purse) + @sales.sum(sale => sale.plan.price)
     == @opening_money
@@ -106,11 +108,26 @@ pub proof fn takings_are_what_was_spent(season: Season) {
 // The rivals' offers for the coming week. They're settled before the player has a plan.
 fn Season.rival_offers(self) -> List<Offer> {
   require not @is_over()
+  claim every barber: Barber {
+    offers_by(result, barber) == if barber == :you { 0 } else { 1 }
+  }
 
   rivals.visits(@news()).map(visit => visit.offer(@standing(visit.barber)))
 }
 
+spec fn offers_by(offers: [Offer], barber: Barber) -> Int {
+  offers.count(offer => offer.barber == barber)
+}
+
 fn on_day(offers: [Offer], day: Day) -> List<Offer> { offers.filter(offer => offer.day == day) }
+
+proof fn days_divide(offers: [Offer]) {
+  spec eve = offers.filter(offer => offer.day == :eve)
+  spec market_day = offers.filter(offer => offer.day == :market)
+  claim every barber: Barber {
+    offers_by(eve, barber) + offers_by(market_day, barber) == offers_by(offers, barber)
+  }
+}
 
 pub fn Season.play_week(edit self, plan: Plan) -> WeekReport {
   require not @is_over()
@@ -119,6 +136,11 @@ pub fn Season.play_week(edit self, plan: Plan) -> WeekReport {
   claim result.market.offers.first() is some(yours) and yours.barber == :you and yours.plan == plan
   claim result.market.offers[1..] == on_day((old self).rival_offers(), :market)
   claim result.eve.offers == on_day((old self).rival_offers(), :eve)
+
+  // Every barber works on just one of the two days.
+  claim every barber: Barber {
+    offers_by(result.eve.offers, barber) + offers_by(result.market.offers, barber) == 1
+  }
 
   // On both days, each villager takes the best of all that day's offers, or waits.
   claim @weeks_played == old @weeks_played + 1
@@ -139,6 +161,7 @@ pub fn Season.play_week(edit self, plan: Plan) -> WeekReport {
   }
 
   theirs = @rival_offers()
+  proof days_divide(theirs)
   your_offer = Visit { barber: :you, plan, day: :market }.offer(@standing(:you))
   ride = Ride { from: @standing(:you).town, to: plan.town, sorest: @news().sorest_town() }
   weeks_left = @weeks_left()
