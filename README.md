@@ -31,8 +31,8 @@ do, `look` shows the towns again, and `quit` closes the season early. In season 
 - Each day, a villager takes the best offer that still has a seat and that they can pay for, and
   waits only if none is worth it. What an offer is worth to them is the sum that `help` gives.
 - Whatever town, price and style you choose, your rivals make the same offers that week.
-- The barbers' takings add up to just what the villagers have spent. That each fee is credited to
-  the right barber is only tested.
+- The barbers' takings add up to just what the villagers have spent, and each fee and tooth is
+  credited to the barber whom the villager chose.
 - No offer gets more customers than it has seats. That it has the right number of seats for the
   barber's ride and style is only tested.
 

@@ -22,11 +22,31 @@ pub spec fn fee(choice: Offer?) -> Int {
   if choice is some(offer) { offer.plan.price } else { 0 }
 }
 
+// A barber's part in a day's choices, and in the book of sales.
+pub spec fn paid_to(barber: Barber, choices: [Offer?]) -> Int {
+  choices.sum(choice => if choice?.barber == barber { fee(choice) } else { 0 })
+}
+
+pub spec fn pulled_by(barber: Barber, choices: [Offer?]) -> Int {
+  choices.count(choice => choice?.barber == barber)
+}
+
+pub spec fn fees_booked(barber: Barber, book: [Offer]) -> Int {
+  book.sum(sale => if sale.barber == barber { sale.plan.price } else { 0 })
+}
+
+pub spec fn teeth_booked(barber: Barber, book: [Offer]) -> Int {
+  book.count(sale => sale.barber == barber)
+}
+
 pub fn sales(choices: [Offer?]) -> List<Offer> {
   claim result.sum(sale => sale.plan.price) == choices.sum(choice => fee(choice))
   claim every offer: Offer {
     result.count(sale => sale == offer) == choices.count(choice => choice == offer)
   }
+
+  claim every barber: Barber { fees_booked(barber, result) == paid_to(barber, choices) }
+  claim every barber: Barber { teeth_booked(barber, result) == pulled_by(barber, choices) }
 
   var taken = List<Offer>()
   for choice in choices {

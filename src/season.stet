@@ -1,7 +1,9 @@
 // The state of a game, and how a week changes it.
 import random
 import ./forecast { Ride }
-import ./market { Choices, all_chose_best, is_outcome }
+import ./market {
+  Choices, all_chose_best, fees_booked, is_outcome, paid_to, pulled_by, teeth_booked,
+}
 import ./news { News, mean_purses, survey }
 import ./offers { Barber, Day, Offer, Plan, Standing, Visit, first_reputation, reputation_after }
 import ./rivals
@@ -88,9 +90,15 @@ pub fn Season.news(self) -> News {
   }
 }
 
-pub fn Season.teeth(self, barber: Barber) -> Size { @sales.count(sale => sale.barber == barber) }
+pub fn Season.teeth(self, barber: Barber) -> Size {
+  claim result == teeth_booked(barber, @sales)
+
+  @sales.count(sale => sale.barber == barber)
+}
 
 pub fn Season.takings(self, barber: Barber) -> Int {
+  claim result == fees_booked(barber, @sales)
+
   @sales.sum(sale => if sale.barber == barber { sale.plan.price } else { 0 })
 }
 
@@ -160,6 +168,14 @@ pub fn Season.play_week(edit self, plan: Plan) -> WeekReport {
     }
   }
 
+  // Each fee and each tooth is credited to the barber whom the villager chose.
+  spec choices = result.eve.choices + result.market.choices
+  claim every barber: Barber {
+    fees_booked(barber, @sales) == fees_booked(barber, old @sales) + paid_to(barber, choices)
+      and teeth_booked(barber, @sales)
+        == teeth_booked(barber, old @sales) + pulled_by(barber, choices)
+  }
+
   theirs = @rival_offers()
   proof days_divide(theirs)
   your_offer = Visit { barber: :you, plan, day: :market }.offer(@standing(:you))
@@ -178,6 +194,12 @@ fn Season.work(edit self, take offers: List<Offer>, weeks_left: Size) -> DayRepo
   claim is_fair(result, weeks_left)
   claim every at, villager in old @villagers {
     is_outcome(villager, result.choices[at], @villagers[at])
+  }
+
+  claim every barber: Barber {
+    fees_booked(barber, @sales) == fees_booked(barber, old @sales) + paid_to(barber, result.choices)
+      and teeth_booked(barber, @sales)
+        == teeth_booked(barber, old @sales) + pulled_by(barber, result.choices)
   }
 
   villagers = copy @villagers
