@@ -33,8 +33,8 @@ do, `look` shows the towns again, and `quit` closes the season early. In season 
 - Whatever town, price and style you choose, your rivals make the same offers that week.
 - The barbers' takings add up to just what the villagers have spent, and each fee and tooth is
   credited to the barber whom the villager chose.
-- No offer gets more customers than it has seats. That it has the right number of seats for the
-  barber's ride and style is only tested.
+- Each barber works on just one day a week, and pulls no more teeth than their ride and style leave
+  time for. Their reputation moves by a point for each tooth, between 0 and 60.
 
 ## What's only tested
 - Whole seasons, with generated seeds and plans, agree with a separate model of the rules in every

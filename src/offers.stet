@@ -1,5 +1,5 @@
 // The barbers, and what they offer the villagers.
-import ./towns { Legs, Town }
+import ./towns { Legs, Town, distance }
 
 pub type Pence = Int where it >= 0
 
@@ -51,7 +51,25 @@ pub fn seats_after(ride: Legs, style: Style) -> Size {
   (working_hours - max(ride - 1, 0) * hours_per_leg) / style.hours_per_tooth
 }
 
+// Says that the offer is that of a barber who set out with this standing: it has their reputation,
+// and its seats fill the hours that the ride has left.
+pub spec fn is_made_from(standing: Standing, offer: Offer) -> Bool {
+  pulling = offer.seats * if offer.plan.style == :gentle { 2 } else { 1 }
+  riding = max(distance(standing.town, offer.plan.town) - 1, 0) * 2
+  pulling + riding == 10 and offer.reputation == standing.reputation
+}
+
+// Says that this is where the barber stands, after pulling so many teeth under the offer.
+pub spec fn is_left_by(offer: Offer, teeth: Int, standing: Standing) -> Bool {
+  talk = if offer.plan.style == :gentle { teeth } else { -teeth }
+  standing.town == offer.plan.town
+    and standing.reputation == min(max(offer.reputation + talk, 0), 60)
+}
+
 pub fn Visit.offer(self, standing: Standing) -> Offer {
+  claim result.barber == @barber and result.plan == @plan and result.day == @day
+  claim is_made_from(standing, result)
+
   seats = seats_after(standing.town.legs_to(@plan.town), @plan.style)
   Offer { barber: @barber, plan: @plan, day: @day, reputation: standing.reputation, seats }
 }

@@ -1,11 +1,16 @@
 // The state of a game, and how a week changes it.
+part proofs/season
+
 import random
 import ./forecast { Ride }
 import ./market {
   Choices, all_chose_best, fees_booked, is_outcome, paid_to, pulled_by, teeth_booked,
 }
 import ./news { News, mean_purses, survey }
-import ./offers { Barber, Day, Offer, Plan, Standing, Visit, first_reputation, reputation_after }
+import ./offers {
+  Barber, Day, Offer, Plan, Standing, Visit, first_reputation, is_left_by, is_made_from,
+  reputation_after,
+}
 import ./rivals
 import ./villagers { Villager, is_week_older, populate }
 
@@ -120,6 +125,8 @@ fn Season.rival_offers(self) -> List<Offer> {
     offers_by(result, barber) == if barber == :you { 0 } else { 1 }
   }
 
+  claim every offer in result { is_made_from(@standing(offer.barber), offer) }
+
   rivals.visits(@news()).map(visit => visit.offer(@standing(visit.barber)))
 }
 
@@ -127,15 +134,16 @@ spec fn offers_by(offers: [Offer], barber: Barber) -> Int {
   offers.count(offer => offer.barber == barber)
 }
 
-fn on_day(offers: [Offer], day: Day) -> List<Offer> { offers.filter(offer => offer.day == day) }
-
-proof fn days_divide(offers: [Offer]) {
-  spec eve = offers.filter(offer => offer.day == :eve)
-  spec market_day = offers.filter(offer => offer.day == :market)
-  claim every barber: Barber {
-    offers_by(eve, barber) + offers_by(market_day, barber) == offers_by(offers, barber)
-  }
+spec fn is_absent(barber: Barber, offers: [Offer]) -> Bool {
+  every offer in offers { offer.barber != barber }
 }
+
+// Says that the offer's barber has made no other.
+spec fn is_sole(offer: Offer, offers: [Offer]) -> Bool {
+  every other in offers { other.barber != offer.barber or other == offer }
+}
+
+fn on_day(offers: [Offer], day: Day) -> List<Offer> { offers.filter(offer => offer.day == day) }
 
 pub fn Season.play_week(edit self, plan: Plan) -> WeekReport {
   require not @is_over()
@@ -176,6 +184,14 @@ pub fn Season.play_week(edit self, plan: Plan) -> WeekReport {
         == teeth_booked(barber, old @sales) + pulled_by(barber, choices)
   }
 
+  // No barber pulls more teeth than the day has time for, and their work alone moves their name.
+  claim every offer in result.eve.offers + result.market.offers {
+    teeth = pulled_by(offer.barber, choices)
+    is_made_from((old self).standing(offer.barber), offer)
+      and teeth <= offer.seats
+      and is_left_by(offer, teeth, @standing(offer.barber))
+  }
+
   theirs = @rival_offers()
   proof days_divide(theirs)
   your_offer = Visit { barber: :you, plan, day: :market }.offer(@standing(:you))
@@ -183,6 +199,7 @@ pub fn Season.play_week(edit self, plan: Plan) -> WeekReport {
   weeks_left = @weeks_left()
   eve = @work(on_day(theirs, :eve), weeks_left)
   market = @work([your_offer] + on_day(theirs, :market), weeks_left)
+  proof each_works_once(eve.offers, market.offers)
   for edit villager in @villagers { villager.rot(1) }
   @your_rides.push(ride)
   @weeks_played += 1
@@ -202,10 +219,37 @@ fn Season.work(edit self, take offers: List<Offer>, weeks_left: Size) -> DayRepo
         == teeth_booked(barber, old @sales) + pulled_by(barber, result.choices)
   }
 
+  claim every barber: Barber {
+    if is_absent(barber, old offers) {
+      pulled_by(barber, result.choices) == 0
+        and @standings[Int(barber)] == (old @standings)[Int(barber)]
+    }
+  }
+
+  claim every offer in old offers {
+    teeth = pulled_by(offer.barber, result.choices)
+    if is_sole(offer, old offers) {
+      teeth <= offer.seats and is_left_by(offer, teeth, @standings[Int(offer.barber)])
+    }
+  }
+
   villagers = copy @villagers
   choices = market.trade(edit @villagers, offers, weeks_left)
   @sales.append(market.sales(choices))
-  for offer in offers {
+  proof customers_are_the_barbers(offers, choices)
+  spec before = @standings
+  for at, offer in offers {
+    invariant @standings.size == 4
+    invariant every barber: Barber {
+      if is_absent(barber, offers) { @standings[Int(barber)] == before[Int(barber)] }
+    }
+
+    invariant every done in offers[..at] {
+      if is_sole(done, offers) {
+        is_left_by(done, pulled_by(done.barber, choices), @standings[Int(done.barber)])
+      }
+    }
+
     teeth = market.customers(choices, offer)
     @standings[Int(offer.barber)] = Standing {
       town: offer.plan.town,
