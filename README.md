@@ -31,6 +31,8 @@ do, `look` shows the towns again, and `quit` closes the season early. In season 
 - Each day, a villager takes the best offer that still has a seat and that they can pay for, and
   waits only if none is worth it. What an offer is worth to them is the sum that `help` gives.
 - Whatever town, price and style you choose, your rivals make the same offers that week.
+- Rivals never learn your earlier prices. Their offers depend only on the week, the counts of aches,
+  the mean purses of those who still ache, where each barber is and their reputation, and your route.
 - The barbers' takings add up to just what the villagers have spent, and each fee and tooth is
   credited to the barber whom the villager chose.
 - Each barber works on just one day a week, and pulls no more teeth than their ride and style leave

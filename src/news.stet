@@ -3,7 +3,7 @@
 import ./forecast { Forecast, Ride }
 import ./offers { Barber, Pence, Standing }
 import ./towns { Town }
-import ./villagers { Ache, Villager }
+import ./villagers { Ache, Villager, pain }
 
 // How many in one town have one kind of ache.
 pub data Sufferers { home: Town, ache: Ache, count: Size }
@@ -16,7 +16,15 @@ pub data News {
   your_rides: List<Ride>,
 }
 
+spec fn sufferers_in(town: Town, ache: Ache, villagers: [Villager]) -> Int {
+  villagers.count(villager => villager.home == town and pain(villager.tooth) == ache.relief)
+}
+
 pub fn survey(villagers: [Villager]) -> List<Sufferers> {
+  claim every group in result {
+    group.count == sufferers_in(group.home, group.ache, villagers)
+  }
+
   Town.all.flat_map(home => Ache.all.map(ache => {
     count = villagers.count(villager => villager.home == home and villager.tooth.ache() == ache)
     Sufferers { home, ache, count }
@@ -26,6 +34,13 @@ pub fn survey(villagers: [Villager]) -> List<Sufferers> {
 // Returns the mean purse of those who ache in each town, or 0 where nobody does. It falls as a town
 // is picked over, since those who are left are often those who couldn't pay.
 pub fn mean_purses(villagers: [Villager]) -> List<Pence> {
+  // The purse of someone who has been served is left out, since it would give away the price.
+  claim result.size == 6 and every town: Town {
+    sore = villagers.filter(villager => villager.home == town and pain(villager.tooth) > 0)
+    result[Int(town)]
+      == if sore.size == 0 { 0 } else { sore.sum(villager => villager.purse) / sore.size }
+  }
+
   Town.all.map(home => {
     aching = villagers.filter(villager => villager.home == home and villager.is_aching())
     if aching.is_empty() { 0 } else { aching.sum(villager => villager.purse) / aching.size }

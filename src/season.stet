@@ -192,6 +192,16 @@ pub fn Season.play_week(edit self, plan: Plan) -> WeekReport {
       and is_left_by(offer, teeth, @standing(offer.barber))
   }
 
+  // All that's remembered of your route is where you rode, and where the aches were worst.
+  claim @your_rides
+    == old @your_rides + [
+      Ride {
+        from: (old self).standing(:you).town,
+        to: plan.town,
+        sorest: (old self).news().sorest_town(),
+      },
+    ]
+
   theirs = @rival_offers()
   proof days_divide(theirs)
   your_offer = Visit { barber: :you, plan, day: :market }.offer(@standing(:you))
@@ -269,4 +279,22 @@ pub fn rivals_ignore_your_plan(season: Season, one: Plan, another: Plan) -> Bool
   this = first.play_week(one)
   that = second.play_week(another)
   this.eve.offers == that.eve.offers and this.market.offers[1..] == that.market.offers[1..]
+}
+
+// Rivals can't tell two seasons apart unless the board or your route does, so they never learn an
+// earlier price, whether from the sales, a customer's purse or anything else that a Season keeps.
+pub proof fn rivals_know_no_earlier_price(one: Season, another: Season) {
+  require not one.is_over(), look_alike(one, another)
+  claim one.rival_offers() == another.rival_offers()
+}
+
+// All that rivals may know. This names each field, so that one which is added later stays secret.
+spec fn look_alike(one: Season, another: Season) -> Bool {
+  one.weeks_played == another.weeks_played
+    and survey(one.villagers) == survey(another.villagers)
+    and mean_purses(one.villagers) == mean_purses(another.villagers)
+    and one.standings.map(each => (each.town, each.reputation))
+      == another.standings.map(each => (each.town, each.reputation))
+    and one.your_rides.map(ride => (ride.from, ride.to, ride.sorest))
+      == another.your_rides.map(ride => (ride.from, ride.to, ride.sorest))
 }

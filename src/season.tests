@@ -39,3 +39,24 @@ test "a rival who has forecast your town takes its customers the day before" {
   stolen = market.customers(report.eve.choices, report.eve.offers[0])
   expect stolen > 1 and season.teeth(:you) == 6 - stolen
 }
+
+// Five villagers in Acheford will pay up to 19d, and the rivals are busy far away.
+fn season_after_charging(price: Int) -> Season {
+  sore = Villager { ..throbbing, tooth: :rotting(6), purse: 26 }
+  far_away = List.filled(90, Villager { ..sore, home: :dentdale })
+  var season = Season.among(List.filled(5, sore) + far_away)
+  _ = season.play_week(Plan { town: :acheford, price, style: :gentle })
+  expect season.takings(:you) == 5 * price and season.teeth(:you) == 5
+  season
+}
+
+test "what you charged makes no difference to the rivals, if the same villagers came" {
+  var free = season_after_charging(0), dear = season_after_charging(each(1..=19))
+  plan = Plan { town: :dentdale, price: 9, style: :gentle }
+  for _ in 0..2 {
+    expect free.news() == dear.news()
+    this = free.play_week(plan)
+    that = dear.play_week(plan)
+    expect this.eve.offers + this.market.offers == that.eve.offers + that.market.offers
+  }
+}
