@@ -37,6 +37,8 @@ do, `look` shows the towns again, and `quit` closes the season early. In season 
   credited to the barber whom the villager chose.
 - Each barber works on just one day a week, and pulls no more teeth than their ride and style leave
   time for. Their reputation moves by a point for each tooth, between 0 and 60.
+- The closing ranking runs from the highest takings to the lowest, and a barber is named the winner
+  just when they've taken more than each of the others. Laying these out on the screen is only tested.
 
 ## What's only tested
 - Whole seasons, with generated seeds and plans, agree with a separate model of the rules in every

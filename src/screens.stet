@@ -75,7 +75,7 @@ pub fn week(report: WeekReport, season: Season) -> Text {
 
 pub fn closing(season: Season) -> Text {
   var rows: List<List<Text>> = [["Barber", "Teeth", "Repute", "Takings"]]
-  for barber in Barber.all.sorted_by(barber => -season.takings(barber)) {
+  for barber in season.ranking() {
     rows.push([
       barber.title,
       "{season.teeth(barber)}",
@@ -94,10 +94,20 @@ pub fn closing(season: Season) -> Text {
 }
 
 fn verdict(season: Season) -> Text {
+  // A barber is called the winner just when they've taken more than each of the others.
+  claim (result == "You win the season!") == has_won(:you, season)
+  claim (result == "Doctor Fox wins the season.") == has_won(:fox, season)
+  claim (result == "Widow Clove wins the season.") == has_won(:widow, season)
+  claim (result == "Hasty Hob wins the season.") == has_won(:hob, season)
+
   winners = season.leaders()
   match winners[..] {
     [:you] => "You win the season!"
     [winner] => "{winner.title} wins the season."
     else => "It's a tie: {winners.map(barber => barber.nickname).join(", ")}."
   }
+}
+
+spec fn has_won(barber: Barber, season: Season) -> Bool {
+  Barber.all.all(other => other == barber or season.outearned(barber, other))
 }
