@@ -1,6 +1,9 @@
-// Checks whole seasons against a model of the rules, which calls none of the game's own.
+// Checks whole seasons, and what the player reads of them, against a model of the rules which calls
+// none of the game's own.
+import ./gossip
 import ./offers { Barber, Offer, Plan, Style }
-import ./season { DayReport, Season }
+import ./screens
+import ./season { DayReport, Season, WeekReport }
 import ./towns { Town }
 import ./villagers { Villager }
 
@@ -9,17 +12,28 @@ data Move { town: Town, price: Price, style: Style }
 
 fn legs(from: Town, to: Town) -> Int { [0, 1, 2, 3, 2, 1][(Int(from) - Int(to)).abs()] }
 
-// Returns what the villager would have to spare, or none if they wouldn't take the offer.
-fn to_spare(villager: Villager, offer: Offer, week: Int) -> Int? {
-  :rotting(decay) = villager.tooth else return none
-  if decay < 0 or offer.plan.price > villager.purse { return none }
-  var pence = (if decay < 3 { 6 } else if decay < 6 { 11 } else { 17 }) + offer.reputation / 10
-  pence -= offer.plan.price
+fn quick_seats(from: Town, to: Town) -> Int { [10, 10, 8, 6][legs(from, to)] }
+
+// Returns what it's worth to be rid of the ache, or 0 if there's none.
+fn relief(villager: Villager) -> Int {
+  :rotting(decay) = villager.tooth else return 0
+  if decay < 0 { 0 } else if decay < 3 { 6 } else if decay < 6 { 11 } else { 17 }
+}
+
+fn surplus(villager: Villager, offer: Offer) -> Int {
+  var pence = relief(villager) + offer.reputation / 10 - offer.plan.price
   pence -= legs(villager.home, offer.plan.town) * if offer.day == :eve { 8 } else { 4 }
   if offer.plan.style == :quick {
     pence -= if villager.temper == :timid { 6 } else { 1 }
   }
 
+  pence
+}
+
+// Returns what the villager would have to spare, or none if they wouldn't take the offer.
+fn to_spare(villager: Villager, offer: Offer, week: Int) -> Int? {
+  if relief(villager) == 0 or offer.plan.price > villager.purse { return none }
+  pence = surplus(villager, offer)
   wanted = if villager.temper == :thrifty { min(12 - week, 4) } else { 0 }
   if pence >= wanted { pence } else { none }
 }
@@ -32,8 +46,9 @@ fn Model.check_day(edit self, day: DayReport, week: Int) {
   var seats = List<Int>()
   for offer in day.offers {
     edit account = @accounts[Int(offer.barber)]
-    quick_seats = [10, 10, 8, 6][legs(account.town, offer.plan.town)]
-    seats.push(if offer.plan.style == :quick { quick_seats } else { quick_seats / 2 })
+    most = quick_seats(account.town, offer.plan.town)
+    seats.push(if offer.plan.style == :quick { most } else { most / 2 })
+    expect offer.seats == seats.last()
     expect offer.reputation == account.reputation
     account.town = offer.plan.town
   }
@@ -66,6 +81,121 @@ fn Model.pull(edit self, turn: Int, offer: Offer) {
   if offer.plan.style == :quick and account.reputation > 0 { account.reputation -= 1 }
 }
 
+// Returns a screen's lines without their padding, which screens.tests checks.
+fn unpadded(screen: Str) -> List<Text> {
+  screen.trim().lines().map(line => line.words().list().join(" "))
+}
+
+fn Model.aching_in(self, town: Town) -> List<Villager> {
+  @villagers.filter(villager => villager.home == town and relief(villager) > 0)
+}
+
+fn Model.board(self, week: Int) -> List<Text> {
+  you = @accounts[0]
+  var lines: List<Text> = [
+    "=== Week {week} of 12 ===",
+    "Town Purse Twinge Throb Agony Seats q/g Now here",
+  ]
+  for town in Town.all {
+    aching = @aching_in(town)
+    var line = "{town.title} {aching.sum(villager => villager.purse) / max(aching.size, 1)}d"
+    for pence in [6, 11, 17] {
+      count = aching.count(villager => relief(villager) == pence)
+      line.add(if count == 0 { " ." } else { " {count}" })
+    }
+
+    seats = quick_seats(you.town, town)
+    here = Barber.all.filter(barber => @accounts[Int(barber)].town == town)
+    lines.push("{line} {seats}/{seats / 2} {here.map(barber => barber.nickname).join(", ")}".trim())
+  }
+
+  lines
+    + ["Your reputation is {you.reputation}, which is worth {you.reputation / 10}d to a customer."]
+}
+
+// `before` is the model as the week began.
+fn Model.results(self, before: Model, offers: [Offer]) -> List<Text> {
+  var lines: List<Text> = ["Barber Town Day Offer Teeth Took In all Repute"]
+  for offer in offers {
+    (was, now) = (before.accounts[Int(offer.barber)], @accounts[Int(offer.barber)])
+    visit = "{offer.barber.title} {now.town.title} {offer.day.name}"
+    terms = "{offer.plan.price}d {offer.plan.style.name}"
+    work = "{now.teeth - was.teeth}/{offer.seats} {now.takings - was.takings}d"
+    lines.push("{visit} {terms} {work} {now.takings}d {now.reputation}")
+  }
+
+  lines
+}
+
+fn Model.closing(self, week: Int) -> List<Text> {
+  weeks = if week == 1 { "1 week" } else { "{week} weeks" }
+  var lines: List<Text> = ["=== The season closes after {weeks} ===", "Barber Teeth Repute Takings"]
+  most = @accounts.map(account => account.takings).max() else panic("there are barbers")
+  for pence in reverse 0..=most {
+    for at, account in @accounts {
+      if account.takings != pence { continue }
+      lines.push("{Barber.all[at].title} {account.teeth} {account.reputation} {pence}d")
+    }
+  }
+
+  best = Barber.all.filter(barber => @accounts[Int(barber)].takings == most)
+  verdict = if best.size > 1 {
+    "It's a tie: {best.map(barber => barber.nickname).join(", ")}."
+  } else if best[0] == :you {
+    "You win the season!"
+  } else {
+    "{best[0].title} wins the season."
+  }
+
+  aching = @villagers.count(villager => relief(villager) > 0)
+  left = if aching == 1 { "1 villager still aches" } else { "{aching} villagers still ache" }
+  lines + ["{verdict} {left}."]
+}
+
+const fates: List<Text> = [
+  "sat in your chair",
+  "went to Doctor Fox",
+  "went to Widow Clove",
+  "went to Hasty Hob",
+  "would have come, but you had no seat left",
+  "held out for a cheaper visitor",
+  "couldn't pay your price",
+  "thought the ache the lesser evil",
+]
+
+// Returns the position in `fates` of what became of a villager with an ache.
+fn fate(villager: Villager, taken: Offer?, yours: Offer, week: Int) -> Int {
+  if taken is some(offer) { return Int(offer.barber) }
+  if to_spare(villager, yours, week) is not none { return 4 }
+  if yours.plan.price > villager.purse { return 6 }
+  if surplus(villager, yours) >= 0 { 5 } else { 7 }
+}
+
+// The model is as the week began.
+fn Model.town_talk(self, report: WeekReport, week: Int) -> List<Text> {
+  yours = report.market.offers[0]
+  var counts = [0; 8], walkers = 0
+  for at, villager in @villagers {
+    taken = report.eve.choices[at] else report.market.choices[at]
+    if villager.home != yours.plan.town {
+      if taken == yours { walkers += 1 }
+    } else if relief(villager) > 0 {
+      counts[fate(villager, taken, yours, week)] += 1
+    }
+  }
+
+  (aching, town) = (counts.sum(), yours.plan.town.title)
+  var lines: List<Text> = [
+    if aching == 0 { "Nobody ached in {town}." } else { "Of the {aching} who ached in {town}:" },
+  ]
+  for at, count in counts {
+    if count > 0 { lines.push("{count} {fates[at]}") }
+  }
+
+  if walkers > 0 { lines.push("{walkers} walked in from elsewhere to see you.") }
+  lines
+}
+
 test "a whole season agrees with the model" (seed: Int, moves: [Move; 12]) {
   set_time_limit(120s)
   var season = Season.new(seed)
@@ -75,6 +205,10 @@ test "a whole season agrees with the model" (seed: Int, moves: [Move; 12]) {
   }
 
   for at, move in moves {
+    news = season.news()
+    before = copy model
+    expect unpadded(screens.board(news)) == model.board(at + 1)
+
     report = season.play_week(Plan { town: move.town, price: move.price, style: move.style })
     offers = report.eve.offers + report.market.offers
     expect offers.map(offer => Int(offer.barber)).sorted() == [0, 1, 2, 3]
@@ -95,6 +229,14 @@ test "a whole season agrees with the model" (seed: Int, moves: [Move; 12]) {
         teeth: season.teeth(barber),
       }
     }
+
+    expect unpadded(screens.week(report, season)) == model.results(before, offers)
+    expect unpadded(screens.closing(season)) == model.closing(at + 1)
+
+    // An ambush takes one line, or two if it found the player. gossip.tests checks their words.
+    ambush_lines = report.eve.offers.sum(offer => if offer.plan.town == move.town { 2 } else { 1 })
+    told = gossip.lines(news, report)[ambush_lines..].join("\n")
+    expect unpadded(told) == before.town_talk(report, at + 1)
   }
 
   expect season.is_over()
