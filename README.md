@@ -39,6 +39,8 @@ do, `look` shows the towns again, and `quit` closes the season early. In season 
   time for. Their reputation moves by a point for each tooth, between 0 and 60.
 - The closing ranking runs from the highest takings to the lowest, and a barber is named the winner
   just when they've taken more than each of the others. Laying these out on the screen is only tested.
+- A line that's refused never costs a week or closes the season, and no line crashes the parser. Each
+  week is played once, on the plan that was just read. Which lines are refused is only tested.
 
 ## What's only tested
 - Whole seasons, with generated seeds and plans, agree with a separate model of the rules in every

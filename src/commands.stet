@@ -9,6 +9,8 @@ pub type Part = town | price | style
 pub type Mistake = unknown(word: Text) | bad_price | missing(Part) | repeated(Part)
 
 pub fn Mistake.advice(self) -> Text {
+  claim never panics
+
   match self {
     :unknown(word) => "\"{printf.replace_control_chars(word)}\" isn't a town, a price or a style."
     :bad_price => "A price is a whole number of pence, such as 8 or 8d."
@@ -19,6 +21,8 @@ pub fn Mistake.advice(self) -> Text {
 }
 
 pub fn parse(line: Str) -> Command {
+  claim never panics
+
   lower = line.lower_ascii().replace(",", " ")
   match lower.trim() {
     "" | "look" => :look

@@ -19,6 +19,14 @@ Options is cli.Cli { seed as "--seed N" }
 
 // Asks until the player gives a plan. Returns none if they quit, or the input ends.
 fn ask_for_plan(edit input: io.Reader, board: Str) -> Plan? {
+  // A mistake is never taken for a plan, or for a wish to stop.
+  claim if succeeds {
+    match result {
+      some(plan) => last commands.parse returned :play(typed) and typed == plan
+      none => last commands.parse returned :quit or last io.Reader.read_line returned none
+    }
+  }
+
   Console.print(board)
   loop {
     Console.print(screens.prompt)
@@ -38,6 +46,18 @@ fn ask_for_plan(edit input: io.Reader, board: Str) -> Plan? {
 }
 
 fn play(seed: Int) {
+  // A week is only played on the plan that was just read, and no plan is played twice.
+  claim before Season.play_week(_, plan) {
+    last ask_for_plan returned some(typed) and typed == plan
+  }
+
+  claim before Season.play_week(_, _) { Season.play_week.calls.size + 1 == ask_for_plan.calls.size }
+
+  // The season only closes early if the player stops.
+  claim if succeeds {
+    last Season.is_over returned true or last ask_for_plan returned none
+  }
+
   var season = Season.new(seed), input = io.stdin()
   Console.print(screens.welcome(seed))
   while not season.is_over() {

@@ -1,5 +1,7 @@
 // These tests run the real main on a simulated machine.
 import server/scenarios { run_command, start_command }
+import ./offers { Style }
+import ./towns { Town }
 
 fn with_game(scene: fn()) { scenarios.run(main, autostart: false, scene) }
 
@@ -42,6 +44,69 @@ test "mistakes, help and looking around cost nothing" with scenarios {
     expect printed.contains("\"london\" isn't a town, a price or a style.\n")
     expect printed.contains("Will you work quickly or gently?\n")
     expect ending(printed) == ending(transcript(tour))
+  })
+}
+
+// Lines that aren't plans, and the answer to each.
+const slips: List<(Text, Text)> = [
+  ("a 8", "Will you work quickly or gently?"),
+  ("8 g", "Your plan needs a town."),
+  ("a g", "Your plan needs a price."),
+  ("a 8 9 g", "Your plan has room for only one price."),
+  ("a 1o g", "A price is a whole number of pence, such as 8 or 8d."),
+  ("a 8 gentel", "\"gentel\" isn't a town, a price or a style."),
+  ("a 8 quit", "\"quit\" isn't a town, a price or a style."),
+]
+
+type Price = Int where 0 <= it <= 20
+type Slip = Int where 0 <= it < 7
+type Line = plan(Town, Price, Style) | slip(Slip) | look | help
+type Lines = List<Line> where it.size <= 12
+
+test "each line gets its own answer, and only a plan moves the season on" (seed: Int, lines: Lines)
+    with scenarios {
+  set_time_limit(120s)
+  var season = Season.new(seed), input = ""
+  var answers: List<Text> = [screens.welcome(seed), screens.board(season.news()), screens.prompt]
+  for line in lines {
+    news = season.news()
+    match line {
+      :plan(town, price, style) => {
+        input.add("{town.name} {price} {style.name}\n")
+        report = season.play_week(Plan { town, price, style })
+        answers += [screens.week(report, season), ""] + gossip.lines(news, report)
+        if season.is_over() { break }
+        answers.push(screens.board(season.news()))
+      }
+      :slip(at) => {
+        input.add(slips[at].0 + "\n")
+        answers.push(slips[at].1)
+      }
+      :look => {
+        input.add("\n")
+        answers.push(screens.board(news))
+      }
+      :help => {
+        input.add("help\n")
+        answers.push(help.text())
+      }
+    }
+
+    answers.push(screens.prompt)
+  }
+
+  answers.push(screens.closing(season))
+  with_game(() => {
+    expect run_command("--seed {seed}", input: input).stdout == answers.join("\n") + "\n"
+  })
+}
+
+test "a new season prints the number that repeats it" with scenarios {
+  with_game(() => {
+    printed = run_command("", input: tour).stdout
+    seed = printed.trim_prefix("BARBERS ON MARKET DAY (season ").cut(')').0
+    expect run_command("--seed {seed}", input: tour).stdout == printed
+    expect run_command("", input: tour).stdout != printed
   })
 }
 

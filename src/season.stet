@@ -72,7 +72,11 @@ pub fn Season.among(take villagers: List<Villager>) -> Season {
   }
 }
 
-pub fn Season.is_over(self) -> Bool { @weeks_played >= weeks_in_season }
+pub fn Season.is_over(self) -> Bool {
+  claim result == (@weeks_played >= 12)
+
+  @weeks_played >= weeks_in_season
+}
 
 // Returns how many weeks will follow the one that's about to be played.
 pub fn Season.weeks_left(self) -> Size {
