@@ -37,6 +37,7 @@ do, `look` shows the towns again, and `quit` closes the season early. In season 
   credited to the barber whom the villager chose.
 - Each barber works on just one day a week, and pulls no more teeth than their ride and style leave
   time for. Their reputation moves by a point for each tooth, between 0 and 60.
+- At most one rival slips in each week, and only in the town that's forecast.
 - The closing ranking runs from the highest takings to the lowest, and a barber is named the winner
   just when they've taken more than each of the others. Laying these out on the screen is only tested.
 - A line that's refused never costs a week or closes the season, and no line crashes the parser. Each

@@ -1,6 +1,8 @@
+import ./forecast { Ride }
 import ./offers { Plan }
 import ./samples { offer, throbbing }
 import ./season { DayReport, Season }
+import ./towns { Town }
 
 fn day(edit villagers: List<Villager>, take offers: List<Offer>) -> DayReport {
   morning = copy villagers
@@ -58,4 +60,31 @@ test "you hear of an ambush, whether it worked or not" {
     expect told[0].ends_with(" slipped into Acheford a day ahead of you!")
     expect told[1] == "The word is that each week you ride just as you did the last."
   }
+}
+
+fn rides_through(towns: [Town]) -> List<Ride> {
+  List.filled_by(towns.size - 1, at => Ride {
+    from: towns[at],
+    to: towns[at + 1],
+    sorest: :fangfoss,
+  })
+}
+
+test "the word about you names the habit that gave you away" {
+  (rides, word) = each(
+    (
+      rides_through([:acheford, :dentdale, :crownhill, :acheford, :dentdale, :crownhill]),
+      "you always take the same road",
+    ),
+    (rides_through([:acheford, :fangfoss]), "you always go where it hurts most"),
+  )
+  news = News { ..Season.among([]).news(), your_rides: rides }
+  var nobody = List<Villager>()
+  report = WeekReport {
+    eve: day(edit nobody, [Offer { ..offer(:widow, 8), day: :eve }]),
+    market: day(edit nobody, [offer(:you, 8)]),
+  }
+
+  expect lines(news, report)[..2]
+    == ["Widow Clove slipped into Acheford a day ahead of you!", "The word is that {word}."]
 }

@@ -27,7 +27,11 @@ pub fn visits(news: News) -> List<Visit> {
     result.count(visit => visit.barber == barber) == if barber == :you { 0 } else { 1 }
   }
 
+  // At most one slips in, and only in the town that's forecast.
   claim result.count(visit => visit.day == :eve) <= 1
+  claim every visit in result {
+    visit.day == :market or visit.plan.town == news.forecast()?.town
+  }
 
   var chosen = List<Visit>()
   if ambush(news) is some(visit) { chosen.push(visit) }
@@ -43,7 +47,9 @@ pub fn visits(news: News) -> List<Visit> {
 // Returns a visit to the player's forecast town on the eve of market day. Of the rivals who trust
 // the forecast, it's made by the one who gains most by it.
 fn ambush(news: News) -> Visit? {
-  claim if result is some(visit) { visit.barber != :you }
+  claim if result is some(visit) {
+    visit.barber != :you and visit.plan.town == news.forecast()?.town
+  }
 
   forecast = try news.forecast()
   var best: Visit? = none, best_gain = 0.0
@@ -62,6 +68,7 @@ fn ambush(news: News) -> Visit? {
 
 fn Rival.best_prospect(self, news: News, towns: [Town], day: Day, contested: [Town]) -> Prospect {
   claim result.visit.barber == @barber and result.visit.day == day
+  claim towns.has(result.visit.plan.town)
 
   var prospects = List<Prospect>()
   for town in towns {

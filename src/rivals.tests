@@ -68,3 +68,14 @@ test "one rival slips in ahead of a player whose habit has shown" {
 test "no rival wastes a week on a town with nothing to steal" {
   expect early_towns(after_staying(5, crowd(:fangfoss, each(0, 10)))) == []
 }
+
+test "a rival goes by their own standing, and nobody else's" (yours: Standing, hobs: Standing) {
+  news = after_staying(each(0, 5), crowd(:acheford, 10) + crowd(:fangfoss, 10))
+  var changed = copy news
+  changed.standings[Int(Barber.you)] = yours
+  expect visits(changed) == visits(news)
+
+  changed.standings[Int(Barber.hob)] = hobs
+  expect Rival.fox.best_prospect(changed, Town.all, :market, []).visit
+    == Rival.fox.best_prospect(news, Town.all, :market, []).visit
+}
