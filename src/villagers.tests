@@ -65,3 +65,20 @@ test "not even a free pull tempts someone with no ache" {
   tooth = each(Tooth.pulled, Tooth.rotting(-1))
   expect chosen_barber(Villager { ..throbbing, tooth }, [offer(:you, 0)]) == "nobody"
 }
+
+test "each town starts with 40 villagers, who have a bad tooth and that town's means" (seed: Int) {
+  var rng = random.new(seed)
+  villagers = populate(edit rng)
+  for at, town in Town.all {
+    (least, most) = [(5, 18), (3, 12), (8, 26)][at % 3]
+    locals = villagers.filter(villager => villager.home == town)
+    expect locals.size == 40
+    expect locals.all(villager => least <= villager.purse <= most and villager.tooth != :pulled)
+  }
+
+  // The towns are mixed in the queue, and `help` promises about a third of each temper.
+  expect not villagers.map(villager => Int(villager.home)).is_sorted()
+  for temper in Temper.all {
+    expect 40 <= villagers.count(villager => villager.temper == temper) <= 120
+  }
+}

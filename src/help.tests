@@ -1,0 +1,28 @@
+// The claims in villagers.stet and offers.stet spell out these same numbers.
+test "help gives the sums that the game is proved to use" {
+  expect text() == """
+
+    Each week, name a town, a price in pence and a style, in any order. Initials
+    will do. "look" shows the towns again, and "quit" closes the season early.
+
+    What an offer is worth to a villager:
+      + the ache      6d for a twinge, 11d for a throb, 17d for agony
+      + your repute   1d for each 10 points, up to 60 points
+      - the walk      4d for each leg of the road, either way round the ring
+      - quick work    1d, or 6d for the timid
+      - your price
+    They take the best offer that has a seat and that they can pay for, unless it's
+    worth less than nothing. The thrifty hold out for 4d to spare, until the season
+    nears its end. About a third are timid, and a third thrifty.
+
+    The table counts each town's aches, and gives the mean purse of those who ache.
+    An ache worsens every three weeks. A pulled tooth is gone for good.
+
+    Quick work seats 10, and costs 1 point of repute a tooth. Gentle work seats 5,
+    and earns 1 point a tooth. A ride of more than one leg leaves fewer seats.
+
+    Your rivals never see your prices, but they watch your route. If you keep to a
+    stride, repeat a circuit or always chase the worst aches, one may slip in on the
+    eve of market day. Few walk to town for that: it costs them 8d a leg.
+    """
+}
