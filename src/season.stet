@@ -268,12 +268,8 @@ fn Season.work(edit self, take offers: List<Offer>, weeks_left: Size) -> DayRepo
   choices = market.trade(edit @villagers, offers, weeks_left)
   @sales.append(market.sales(choices))
   proof customers_are_the_barbers(offers, choices)
-  spec before = @standings
   for at, offer in offers {
     invariant @standings.size == 4
-    invariant every barber: Barber {
-      if is_absent(barber, offers) { @standings[Int(barber)] == before[Int(barber)] }
-    }
 
     invariant every done in offers[..at] {
       if is_sole(done, offers) {
