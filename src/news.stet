@@ -16,13 +16,15 @@ pub data News {
   your_rides: List<Ride>,
 }
 
-spec fn sufferers_in(town: Town, ache: Ache, villagers: [Villager]) -> Int {
+pub spec fn sufferers_in(town: Town, ache: Ache, villagers: [Villager]) -> Int {
   villagers.count(villager => villager.home == town and pain(villager.tooth) == ache.relief)
 }
 
 pub fn survey(villagers: [Villager]) -> List<Sufferers> {
-  claim every group in result {
-    group.count == sufferers_in(group.home, group.ache, villagers)
+  claim result.size == 18 and every at, group in result {
+    Int(group.home) == at / 3
+      and Int(group.ache) == at % 3
+      and group.count == sufferers_in(group.home, group.ache, villagers)
   }
 
   Town.all.flat_map(home => Ache.all.map(ache => {

@@ -6,13 +6,14 @@ import ./forecast { Ride }
 import ./market {
   Choices, all_chose_best, fees_booked, is_outcome, paid_to, pulled_by, teeth_booked,
 }
-import ./news { News, mean_purses, survey }
+import ./news { News, mean_purses, sufferers_in, survey }
 import ./offers {
   Barber, Day, Offer, Plan, Standing, Visit, first_reputation, is_left_by, is_made_from,
   reputation_after,
 }
 import ./rivals
-import ./villagers { Villager, is_week_older, populate }
+import ./towns { Town }
+import ./villagers { Ache, Villager, is_week_older, populate }
 
 pub const weeks_in_season = 12
 
@@ -146,6 +147,11 @@ fn Season.rival_offers(self) -> List<Offer> {
     offers_by(result, barber) == if barber == :you { 0 } else { 1 }
   }
 
+  claim result.count(offer => offer.day == :eve) <= 1
+  claim every offer in result {
+    offer.day == :market or offer.plan.town == @news().forecast()?.town
+  }
+
   claim every offer in result { is_made_from(@standing(offer.barber), offer) }
 
   rivals.visits(@news()).map(visit => visit.offer(@standing(visit.barber)))
@@ -177,6 +183,12 @@ pub fn Season.play_week(edit self, plan: Plan) -> WeekReport {
   // Every barber works on just one of the two days.
   claim every barber: Barber {
     offers_by(result.eve.offers, barber) + offers_by(result.market.offers, barber) == 1
+  }
+
+  // At most one rival slips in, and only in the town that's forecast. The rest wait for market day.
+  claim result.eve.offers.size <= 1 and result.market.offers.all(offer => offer.day == :market)
+  claim every offer in result.eve.offers {
+    offer.day == :eve and offer.plan.town == (old self).news().forecast()?.town
   }
 
   // On both days, each villager takes the best of all that day's offers, or waits.
@@ -308,7 +320,11 @@ pub proof fn rivals_know_no_earlier_price(one: Season, another: Season) {
 // All that rivals may know. This names each field, so that one which is added later stays secret.
 spec fn look_alike(one: Season, another: Season) -> Bool {
   one.weeks_played == another.weeks_played
-    and survey(one.villagers) == survey(another.villagers)
+    and every town: Town {
+      every ache: Ache {
+        sufferers_in(town, ache, one.villagers) == sufferers_in(town, ache, another.villagers)
+      }
+    }
     and mean_purses(one.villagers) == mean_purses(another.villagers)
     and one.standings.map(each => (each.town, each.reputation))
       == another.standings.map(each => (each.town, each.reputation))
