@@ -13,7 +13,7 @@
 1. A pulled tooth never aches again, and nobody pays to have it pulled twice.
 2. No villager spends more than they have.
 3. Each customer takes the offer that's best for them, or waits if none is worth it.
-4. Rivals set their prices without seeing mine, and they have to guess my town.
+4. Rivals set their prices without seeing mine, this week's or earlier, and they have to guess my town.
 5. The takings are honest: every penny left a villager's purse, and went to the barber they chose.
 6. No barber pulls more teeth than the day has time for.
 7. A mistyped line never costs me a week.
@@ -33,6 +33,7 @@
 - Rivals know the aches and mean purses that the player is shown, their own standing, the player's
   past route, and where the rivals who set out before them are going.
 - At most one rival slips in each week, and only in the town that's forecast. They work on the eve
-  in place of market day. The forecast goes by the player's last three weeks.
+  in place of market day. The forecast goes by the habit that best fits the player's last three
+  weeks, though a route that repeats is recalled from any week.
 - An empty line shows the towns again. The end of the input closes the season, as `quit` does.
 - Barbers with equal takings share the win.

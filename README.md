@@ -26,28 +26,38 @@ do, `look` shows the towns again, and `quit` closes the season early. In season 
     1 walked in from elsewhere to see you.
 
 ## What's proved
+These hold for any week of any season, whatever you plan.
 - A pulled tooth never aches again, and its owner never pays again.
 - No villager spends more than they have. A customer pays just the posted price, and loses the tooth.
-- Each day, a villager takes the best offer that still has a seat and that they can pay for, and
-  waits only if none is worth it. What an offer is worth to them is the sum that `help` gives.
+- Each day, a villager takes the best of all that day's offers that still have a seat and that they
+  can pay for, and waits only if none is worth it. What an offer is worth is the sum that `help`
+  gives. Which of two equally good offers they take is only tested.
 - Whatever town, price and style you choose, your rivals make the same offers that week.
-- Rivals never learn your earlier prices. Their offers depend only on the week, the counts of aches,
-  the mean purses of those who still ache, where each barber is and their reputation, and your route.
+- Rivals are never shown your earlier prices. Their offers depend only on the week, the counts of
+  aches, the mean purses of those who still ache, each barber's town and reputation, and your route
+  (with the town that ached most at each ride). A price still affects who is left aching.
+- At most one rival slips in each week, and only in the town that's forecast. How the forecast is
+  made is only tested.
 - The barbers' takings add up to just what the villagers have spent, and each fee and tooth is
   credited to the barber whom the villager chose.
 - Each barber works on just one day a week, and pulls no more teeth than their ride and style leave
   time for. Their reputation moves by a point for each tooth, between 0 and 60.
-- At most one rival slips in each week, and only in the town that's forecast.
-- The closing ranking runs from the highest takings to the lowest, and a barber is named the winner
-  just when they've taken more than each of the others. Laying these out on the screen is only tested.
+- The closing ranking runs from the highest takings to the lowest, and the verdict names a sole
+  winner just when they've taken more than each of the others. Putting these on the screen is only
+  tested.
 - A line that's refused never costs a week or closes the season, and no line crashes the parser. Each
-  week is played once, on the plan that was just read. Which lines are refused is only tested.
+  week is played once, on the plan that was just read. How a line is read, and so which are refused,
+  is only tested.
 
 ## What's only tested
 - Whole seasons, with generated seeds and plans, agree with a separate model of the rules in every
-  choice, purse, tooth, reputation and total (src/audit.tests).
+  choice, purse, tooth, reputation and total. So do each week's board, results, closing table and
+  account of your town (src/audit.tests). The model takes the rivals' plans as given.
+- The screens' layout, the help and the news of an ambush, by examples. Generated sessions of plans
+  and mistakes get the right screens in the right order (src/main.tests).
+- The villagers that a season starts with, and that a seed repeats it.
 - The rivals' forecasts and prices, and the game's balance: a predictable player seldom wins, and
   one who dodges the forecast usually does (src/balance.tests).
-- Reading your lines, that a mistyped one costs nothing, and what's printed.
 
-Freedom from crashes isn't proved. Indexes, ranges and arithmetic are checked at run time.
+Outside the parser, freedom from crashes isn't proved, and the proofs are about calls that return.
+Indexes, ranges and arithmetic are checked at run time, as is that no week is played after the last.
