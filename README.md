@@ -28,7 +28,8 @@ do, `look` shows the towns again, and `quit` closes the season early. In season 
 ## What's proved
 These hold for any week of any season, whatever you plan.
 - A pulled tooth never aches again, and its owner never pays again.
-- No villager spends more than they have. A customer pays just the posted price, and loses the tooth.
+- No villager spends more than they have. A customer pays just the posted price, and loses the
+  tooth.
 - Each day, a villager takes the best of all that day's offers that still have a seat and that they
   can pay for, and waits only if none is worth it. What an offer is worth is the sum that `help`
   gives. Which of two equally good offers they take is only tested.
@@ -45,9 +46,9 @@ These hold for any week of any season, whatever you plan.
 - The closing ranking runs from the highest takings to the lowest, and the verdict names a sole
   winner just when they've taken more than each of the others. Putting these on the screen is only
   tested.
-- A line that's refused never costs a week or closes the season, and no line crashes the parser. Each
-  week is played once, on the plan that was just read. How a line is read, and so which are refused,
-  is only tested.
+- A line that's refused never costs a week or closes the season, and no line crashes the parser.
+  Each week is played once, on the plan that was just read. How a line is read, and so which are
+  refused, is only tested.
 
 ## What's only tested
 - Whole seasons, with generated seeds and plans, agree with a separate model of the rules in every
