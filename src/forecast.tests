@@ -26,6 +26,11 @@ test "a route that repeats is forecast" {
   expect after("adcadca") == Forecast { town: :dentdale, habit: :retraces_route, confidence: 6 }
 }
 
+test "a circuit that passes through a town twice is forecast" {
+  expect after("afafefafefaf")
+    == Forecast { town: :eyetooth, habit: :retraces_route, confidence: 6 }
+}
+
 test "a player who follows the aches is expected where they're worst" {
   rides = [Ride { from: :acheford, to: :dentdale, sorest: :dentdale }]
   expect next_town(rides, :bridgework)
