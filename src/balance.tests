@@ -7,13 +7,14 @@ import ./villagers { Ache }
 
 const seasons = 12
 
-type Route = stays | tours | dodges
+type Route = stays | tours | doubles_back | dodges
 
 fn Route.next_town(self, news: News) -> Town {
   here = news.standing(:you).town
   match self {
     :stays => :fangfoss
     :tours => here.ahead(1)
+    :doubles_back => Town.fangfoss.ahead([0, 1, 0, -1][(11 - news.weeks_left) % 4])
     :dodges => {
       unexpected = Town.all.filter(town => town != news.forecast()?.town)
       unexpected.max_by(town => appeal(news, here, town)) else panic("there are other towns")
@@ -57,7 +58,7 @@ fn record_of(route: Route, quick_weeks: Int = 0) -> Record {
 }
 
 test "a player who is easy to forecast is often ambushed, and seldom wins" {
-  record = record_of(each(Route.stays, Route.tours))
+  record = record_of(each(Route.stays, Route.tours, Route.doubles_back))
   expect record.ambushes >= 3 * seasons
   expect record.wins[Int(Barber.you)] <= seasons / 4
 }

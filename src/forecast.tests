@@ -1,11 +1,7 @@
-// Returns the rides along a route of initials. Fangfoss always aches most.
-fn rides_along(route: Str) -> List<Ride> {
+// Returns the rides along a route of initials. The same town always aches most.
+fn rides_along(route: Str, sorest: Town = :fangfoss) -> List<Ride> {
   towns = route.bytes.map(initial => Town.all[Int(initial - 'a')])
-  List.filled_by(towns.size - 1, at => Ride {
-    from: towns[at],
-    to: towns[at + 1],
-    sorest: :fangfoss,
-  })
+  List.filled_by(towns.size - 1, at => Ride { from: towns[at], to: towns[at + 1], sorest })
 }
 
 fn after(route: Str) -> Forecast? { next_town(rides_along(route), :fangfoss) }
@@ -29,6 +25,21 @@ test "a route that repeats is forecast" {
 test "a circuit that passes through a town twice is forecast" {
   expect after("afafefafefaf")
     == Forecast { town: :eyetooth, habit: :retraces_route, confidence: 6 }
+}
+
+// These are all the circuits that fit into a season three times. The aches are worst elsewhere.
+test "any circuit of up to four weeks is forecast, after two laps and a week" {
+  var lap = ""
+  for _ in 0..each(1..=4) { lap.add(each(Town.all).name[..1]) }
+  sorest = Town.all.first_where(town => not lap.contains(town.name[..1]))
+    else panic("a lap leaves out two towns")
+
+  rides = rides_along("a" + lap.repeat(12)[..12], sorest)
+  for weeks in 2 * lap.size + 1..12 {
+    forecast = next_town(rides[..weeks], sorest)
+    expect forecast?.town == rides[weeks].to
+    expect (forecast?.confidence else 0) >= 3  // This is enough for Doctor Fox.
+  }
 }
 
 test "a player who follows the aches is expected where they're worst" {
