@@ -34,6 +34,7 @@
   past route, and where the rivals who set out before them are going.
 - At most one rival slips in each week, and only in the town that's forecast. They work on the eve
   in place of market day. The forecast goes by the habit that best fits the player's last three
-  weeks, though a route that repeats is recalled from any week.
+  weeks, though a route that repeats is recalled from any week. If the player has left a town by
+  more than one road, rivals expect the one that followed the most weeks like those just gone.
 - An empty line shows the towns again. The end of the input closes the season, as `quit` does.
 - Barbers with equal takings share the win.

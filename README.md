@@ -58,7 +58,8 @@ These hold for any week of any season, whatever you plan.
   and mistakes get the right screens in the right order (src/main.tests).
 - The villagers that a season starts with, and that a seed repeats it.
 - The rivals' forecasts and prices, and the game's balance: a predictable player seldom wins, and
-  one who dodges the forecast usually does (src/balance.tests).
+  one who dodges the forecast usually does (src/balance.tests). Any circuit of up to four weeks is
+  forecast after two laps and a week, if the worst aches are elsewhere (src/forecast.tests).
 
 Outside the parser, freedom from crashes isn't proved, and the proofs are about calls that return.
 Indexes, ranges and arithmetic are checked at run time, as is that no week is played after the last.

@@ -12,10 +12,36 @@ const points_for_hit = [3, 2, 1]
 // `confidence` is the habit's score, from 1 to 6.
 pub data Forecast { town: Town, habit: Habit, confidence: Int }
 
+// Returns the earlier ride out of `from` that followed the most weeks like those just gone, since a
+// circuit may leave a town by two roads. The latest of equals wins.
+fn precedent(earlier: [Ride], from: Town) -> Ride? {
+  var best: Ride? = none, most = 0
+  for at, ride in earlier {
+    if ride.from != from { continue }
+    weeks = weeks_alike(earlier[..at], earlier)
+    if weeks >= most {
+      best = ride
+      most = weeks
+    }
+  }
+
+  best
+}
+
+// Counts back from the ends of two routes, for as long as they set out from the same towns.
+fn weeks_alike(one: [Ride], another: [Ride]) -> Size {
+  shorter = min(one.size, another.size)
+  for weeks in 0..shorter {
+    if one[one.size - 1 - weeks].from != another[another.size - 1 - weeks].from { return weeks }
+  }
+
+  shorter
+}
+
 fn Habit.guess(self, earlier: [Ride], from: Town, sorest: Town) -> Town? {
   match self {
     :keeps_stride => earlier.last().map(ride => from.ahead(ride.from.stride_to(ride.to)))
-    :retraces_route => earlier.last_where(ride => ride.from == from)?.to
+    :retraces_route => precedent(earlier, from)?.to
     :chases_aches => sorest
   }
 }
