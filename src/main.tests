@@ -1,4 +1,5 @@
 // These tests run the real main on a simulated machine.
+import unicode
 import server/scenarios { run_command, start_command }
 import ./offers { Style }
 import ./towns { Town }
@@ -113,6 +114,13 @@ test "a new season prints the number that repeats it" with scenarios {
 test "every line fits in 80 columns" with scenarios {
   with_game(() => {
     for line in transcript("help\n" + tour).lines() { expect line.char_count() <= 80 }
+  })
+}
+
+test "a long word or price doesn't push a line past 80 columns" with scenarios {
+  typed = each("x".repeat(200), "歯".repeat(30), "\u{1b}[A".repeat(20), "b {Int.max_value()} g")
+  with_game(() => {
+    for line in transcript(typed).lines() { expect unicode.display_width(line) <= 80 }
   })
 }
 
