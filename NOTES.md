@@ -20,7 +20,8 @@
 
 ## Other rules that a player would notice
 - The game's `help` gives the numbers for aches, walks, styles, thrift and reputation.
-- A price is any whole number of pence from 0 up. Nobody has more than 26d.
+- A price is any whole number of pence from 0 to 2^63 - 1. Nobody has more than 26d.
+- Every line fits in 80 columns. A word or a price that's too long for that is cut short on screen.
 - Each town has 40 villagers, who earn nothing during the season. Barbers have no expenses.
 - Villagers queue in one order all season, which the seed sets, so someone from another town may get
   a seat ahead of a local.

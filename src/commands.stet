@@ -1,5 +1,6 @@
 // Reads what the player types, such as "crownhill 9 gentle" or "c 9 g".
 import printf
+import unicode
 import ./offers { Pence, Plan, Style }
 import ./towns { Town }
 
@@ -8,11 +9,16 @@ pub type Command = play(Plan) | look | help | quit
 pub type Part = town | price | style
 pub type Mistake = unknown(word: Text) | bad_price | missing(Part) | repeated(Part)
 
+const columns_for_word = 44  // This is what its sentence leaves of an 80-column line.
+
 pub fn Mistake.advice(self) -> Text {
   claim never panics
 
   match self {
-    :unknown(word) => "\"{printf.replace_control_chars(word)}\" isn't a town, a price or a style."
+    :unknown(word) => {
+      shown = unicode.truncate(printf.replace_control_chars(word), columns_for_word)
+      "\"{shown}\" isn't a town, a price or a style."
+    }
     :bad_price => "A price is a whole number of pence, such as 8 or 8d."
     :missing(:style) => "Will you work quickly or gently?"
     :missing(part) => "Your plan needs a {part.name}."

@@ -1,5 +1,5 @@
 // All that the game says to the player, as text that fits in 80 columns.
-import unicode { format_table }
+import unicode { format_table, truncate }
 import ./market
 import ./news { News }
 import ./offers { Barber, Day, Style, seats_after, trust }
@@ -49,6 +49,8 @@ fn count_or_dot(count: Size) -> Text {
   if count == 0 { "." } else { "{count}" }
 }
 
+const columns_for_price = 10  // This is what the widest row leaves of an 80-column line.
+
 // `season` is as the week left it.
 pub fn week(report: WeekReport, season: Season) -> Text {
   var rows: List<List<Text>> = [
@@ -61,7 +63,7 @@ pub fn week(report: WeekReport, season: Season) -> Text {
         offer.barber.title,
         offer.plan.town.title,
         offer.day.name,
-        "{offer.plan.price}d {offer.plan.style.name}",
+        "{truncate("{offer.plan.price}", columns_for_price)}d {offer.plan.style.name}",
         "{teeth}/{offer.seats}",
         "{teeth * offer.plan.price}d",
         "{season.takings(offer.barber)}d",
