@@ -47,8 +47,9 @@ These hold for any week of any season, whatever you plan.
   winner just when they've taken more than each of the others. Putting these on the screen is only
   tested.
 - A line that's refused never costs a week or closes the season, and no line crashes the parser.
-  Each week is played once, on the plan that was just read. How a line is read, and so which are
-  refused, is only tested.
+  Every line that's read reaches the parser, and the game only ends in an error if the input can't
+  be read. Each week is played once, on the plan that was just read. How the parser takes a line,
+  and so which are refused, is only tested.
 
 ## What's only tested
 - Whole seasons, with generated seeds and plans, agree with a separate model of the rules in every

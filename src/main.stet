@@ -27,6 +27,18 @@ fn ask_for_plan(edit input: io.Reader, board: Str) -> Plan? {
     }
   }
 
+  // Nor does one end the game: only input that can't be read does that.
+  claim if fails { io.Reader.read_line failed _ }
+
+  // Each line is parsed as it was typed, and none is skipped.
+  claim before commands.parse(text) {
+    last io.Reader.read_line returned some(line) and text == line.utf8_lossy()
+  }
+
+  claim before io.Reader.read_line(_, _) {
+    io.Reader.read_line.calls.size == commands.parse.calls.size
+  }
+
   Console.print(board)
   loop {
     Console.print(screens.prompt)
@@ -53,7 +65,8 @@ fn play(seed: Int) {
 
   claim before Season.play_week(_, _) { Season.play_week.calls.size + 1 == ask_for_plan.calls.size }
 
-  // The season only closes early if the player stops.
+  // The season only closes early if the player stops, or the input can't be read.
+  claim if fails { ask_for_plan failed _ }
   claim if succeeds {
     last Season.is_over returned true or last ask_for_plan returned none
   }
