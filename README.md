@@ -39,8 +39,9 @@ These hold for any week of any season, whatever you plan.
   (with the town that ached most at each ride). A price still affects who is left aching.
 - At most one rival slips in each week, and only in the town that's forecast. How the forecast is
   made is only tested.
-- The barbers' takings add up to just what the villagers have spent, and each fee and tooth is
-  credited to the barber whom the villager chose.
+- The barbers' takings start at nothing and add up to just what the villagers have spent, and each
+  fee and tooth is credited to the barber whom the villager chose. A season is never begun again or
+  wound back.
 - Each barber works on just one day a week, and pulls no more teeth than their ride and style leave
   time for. Their reputation moves by a point for each tooth, between 0 and 60.
 - The closing ranking runs from the highest takings to the lowest, and the verdict names a sole

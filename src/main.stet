@@ -65,6 +65,10 @@ fn play(seed: Int) {
 
   claim before Season.play_week(_, _) { Season.play_week.calls.size + 1 == ask_for_plan.calls.size }
 
+  // The season is never begun again or wound back, which would undo its pulls and its takings.
+  claim before Season.play_week(current, _) { current.weeks_played == Season.play_week.calls.size }
+  claim before screens.closing(closed) { closed.weeks_played == Season.play_week.calls.size }
+
   // The season only closes early if the player stops, or the input can't be read.
   claim if fails { ask_for_plan failed _ }
   claim if succeeds {

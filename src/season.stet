@@ -55,11 +55,16 @@ spec fn is_fair(day: DayReport, weeks_left: Int) -> Bool {
 }
 
 pub fn Season.new(seed: Int) -> Season {
+  // Nobody has takings until a villager has paid them.
+  claim result.weeks_played == 0 and result.sales.is_empty()
+
   var rng = random.new(seed)
   Season.among(populate(edit rng))
 }
 
 pub fn Season.among(take villagers: List<Villager>) -> Season {
+  claim result.weeks_played == 0 and result.sales.is_empty()
+
   Season {
     weeks_played: 0,
     opening_money: villagers.sum(villager => villager.purse),
