@@ -8,6 +8,8 @@
   choices: town, price and style. The player's defense is to be hard to forecast.
 - **May rivals see the prices that you posted in earlier weeks?** We took the stricter reading: they
   are never shown one.
+- **Should rivals see through a pattern that never comes round again?** We say no: they know only
+  the three habits that `help` names. So two weeks in each town in turn is almost never forecast.
 
 ## Rules that must always hold
 1. A pulled tooth never aches again, and nobody pays to have it pulled twice.
@@ -37,5 +39,7 @@
   in place of market day. The forecast goes by the habit that best fits the player's last three
   weeks, though a route that repeats is recalled from any week. If the player has left a town by
   more than one road, rivals expect the one that followed the most weeks like those just gone.
+- A rival who slips in counts each customer as worth 4d over the fee, out of spite, and so may
+  charge as little as 1d.
 - An empty line shows the towns again. The end of the input closes the season, as `quit` does.
 - Barbers with equal takings share the win.
