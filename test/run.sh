@@ -17,3 +17,13 @@ grep -Eq '^You +0 +20 +0d$' out
 { head -c 10000000 /dev/zero | tr '\0' x; echo; yes 'a 8' | head -n 100000; cat plans; } > noisy
 "$PROGRAM" --seed 7 < noisy > out
 [ "$(tail -n 7 out)" = "$(tail -n 7 first)" ]
+
+# A season without bills plays as it always has. This sum is of 100 seasons from before there were
+# bills, each from its first board on.
+for seed in $(seq 1 25); do
+  for lap in 'f 10 g' 'a 8 g,b 6 q,c 12 g,d 9 g,e 5 q,f 12 g' 'f 9 g,a 4 q,f 11 g,e 7 g' \
+    'c 7 q,c 10 g,e 3 q,b 8 g,d 9 g'; do
+    yes "$lap" | tr , '\n' | head -n 12 | "$PROGRAM" --seed "$seed" | sed -n '/^=== Week 1 /,$p'
+  done
+done > unbilled
+[ "$(cksum < unbilled)" = "1065359461 1338259" ]
