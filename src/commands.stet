@@ -1,13 +1,16 @@
-// Reads what the player types, such as "crownhill 9 gentle" or "c 9 g".
+// Reads what the player types, such as "crownhill 9 gentle", "c 9 g" or "c 9 g then d".
 import printf
 import unicode
 import ./offers { Pence, Plan, Style }
 import ./towns { Town }
 
-pub type Command = play(Plan) | look | help | quit
+// This week's plan, and the town where bills are to be posted for next week.
+pub data Turn { plan: Plan, bill: Town? = none }
 
-pub type Part = town | price | style
-pub type Mistake = unknown(word: Text) | bad_price | missing(Part) | repeated(Part)
+pub type Command = play(Turn) | look | help | quit
+
+pub type Part = town | price | style | bill
+pub type Mistake = unknown(word: Text) | bad_price | missing(Part) | repeated(Part) | no_next_week
 
 const columns_for_word = 44  // This is what its sentence leaves of an 80-column line.
 
@@ -21,12 +24,15 @@ pub fn Mistake.advice(self) -> Text {
     }
     :bad_price => "A price is a whole number of pence, such as 8 or 8d."
     :missing(:style) => "Will you work quickly or gently?"
+    :missing(:bill) => "Name next week's town after \"then\"."
     :missing(part) => "Your plan needs a {part.name}."
     :repeated(part) => "Your plan has room for only one {part.name}."
+    :no_next_week => "There's no market after this one."
   }
 }
 
-pub fn parse(line: Str) -> Command {
+// `weeks_left` is how many weeks will follow this one.
+pub fn parse(line: Str, weeks_left: Size) -> Command {
   claim never panics
 
   lower = line.lower_ascii().replace(",", " ")
@@ -34,15 +40,21 @@ pub fn parse(line: Str) -> Command {
     "" | "look" => :look
     "help" | "?" => :help
     "quit" => :quit
-    else => :play(parse_plan(lower))
+    else => :play(parse_turn(lower, weeks_left))
   }
 }
 
-// The three parts may come in any order, and a name may be cut short.
-fn parse_plan(line: Str) -> Plan {
+// The parts may come in any order, and any word but "then" may be cut short.
+fn parse_turn(line: Str, weeks_left: Size) -> Turn {
   var town: Town? = none, price: Pence? = none, style: Style? = none
+  var bill: Town? = none, follows_then = false
   for word in line.words() {
-    if Town.all.first_where(each => each.name.starts_with(word)) is some(named) {
+    if follows_then {
+      fill(edit bill, town_named(word) else fail Mistake.missing(:bill), :bill)
+      follows_then = false
+    } else if word == "then" {
+      follows_then = true
+    } else if town_named(word) is some(named) {
       fill(edit town, named, :town)
     } else if style_named(word) is some(named) {
       fill(edit style, named, :style)
@@ -53,17 +65,23 @@ fn parse_plan(line: Str) -> Plan {
     }
   }
 
-  Plan {
+  if follows_then { fail Mistake.missing(:bill) }
+  plan = Plan {
     town: town else fail Mistake.missing(:town),
     price: price else fail Mistake.missing(:price),
     style: style else fail Mistake.missing(:style),
   }
+
+  if bill is not none and weeks_left == 0 { fail Mistake.no_next_week }
+  Turn { plan, bill }
 }
 
 fn fill<T>(edit slot: T?, take value: T, part: Part) {
   if slot is not none { fail Mistake.repeated(part) }
   slot = value
 }
+
+fn town_named(word: Str) -> Town? { Town.all.first_where(town => town.name.starts_with(word)) }
 
 fn style_named(word: Str) -> Style? {
   if "quickly".starts_with(word) { return :quick }

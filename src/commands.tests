@@ -1,40 +1,74 @@
+fn parse_early(line: Str) -> Command { parse(line, weeks_left: 11) }
+
 test "a plan may be written in full or cut short, in any order" {
   line = each("Crownhill 9 gentle", "c 9 g", "  GENTLY, crown, 9d ", "9\tg\tc")
-  expect parse(line) == :play(Plan { town: :crownhill, price: 9, style: :gentle })
+  expect parse_early(line)
+    == :play(Turn { plan: Plan { town: :crownhill, price: 9, style: :gentle } })
 }
 
 test "every plan can be typed, by names or by initials" (plan: Plan) {
-  expect parse("{plan.town.title} {plan.price}d {plan.style.name}") == :play(plan)
-  expect parse("{plan.town.name[..1]} {plan.price} {plan.style.name[..1]}") == :play(plan)
+  expect parse_early("{plan.town.title} {plan.price}d {plan.style.name}") == :play(Turn { plan })
+  expect parse_early("{plan.town.name[..1]} {plan.price} {plan.style.name[..1]}")
+    == :play(Turn { plan })
 }
 
 test "the other commands" {
-  expect parse("") == :look and parse("look") == :look
-  expect parse("Help") == :help and parse("?") == :help
-  expect parse(" quit ") == :quit
+  expect parse_early("") == :look and parse_early("look") == :look
+  expect parse_early("Help") == :help and parse_early("?") == :help
+  expect parse_early(" quit ") == :quit
 }
 
 test "a plan with a part missing, repeated or unknown is refused" {
-  expect parse("9 g") fails :missing(:town)
-  expect parse("q") fails :missing(:town)
-  expect parse("c g") fails :missing(:price)
-  expect parse("c 9") fails :missing(:style)
-  expect parse("c d 9 g") fails :repeated(:town)
-  expect parse("c 9 10 g") fails :repeated(:price)
-  expect parse("c 9 g q") fails :repeated(:style)
-  expect parse("london 9 g") fails :unknown("london")
+  expect parse_early("9 g") fails :missing(:town)
+  expect parse_early("q") fails :missing(:town)
+  expect parse_early("c g") fails :missing(:price)
+  expect parse_early("c 9") fails :missing(:style)
+  expect parse_early("c d 9 g") fails :repeated(:town)
+  expect parse_early("c 9 10 g") fails :repeated(:price)
+  expect parse_early("c 9 g q") fails :repeated(:style)
+  expect parse_early("london 9 g") fails :unknown("london")
 }
 
 test "a price is a whole number, from 0 up" {
-  expect parse("a 0 q") == :play(Plan { town: :acheford, price: 0, style: :quick })
+  expect parse_early("a 0 q")
+    == :play(Turn { plan: Plan { town: :acheford, price: 0, style: :quick } })
   price = each("-1", "2.5", "9dd", "99999999999999999999")
-  expect parse("a {price} q") fails :bad_price
+  expect parse_early("a {price} q") fails :bad_price
 }
 
-test "no line makes the parser panic" (line: Text) {
-  _ = parse(line) catch mistake { expect not mistake.advice().is_empty() }
+test "no line makes the parser panic" (line: Text, weeks_left: Size) {
+  _ = parse(line, weeks_left) catch mistake { expect not mistake.advice().is_empty() }
 }
 
 test "advice doesn't pass control characters to the terminal" {
   expect not Mistake.unknown("\u{1b}[J").advice().contains("\u{1b}")
+}
+
+test "any town can be promised, anywhere in any plan" (plan: Plan, town: Town) {
+  var words: List<Text> = [plan.town.name, "{plan.price}", plan.style.name]
+  words.insert(each(0..=3), each("then {town.name[..1]}", "THEN, {town.title},"))
+  expect parse_early(words.join(" ")) == :play(Turn { plan, bill: town })
+}
+
+test "a bill needs the whole word, and a town straight after it" {
+  expect parse_early(each("then", "f 10 g then", "f then 10 g", "f 10 then g")) fails :missing(
+    :bill
+  )
+  expect parse_early("f 10 g then {each("london", "then c", "c then")}") fails :missing(:bill)
+  expect parse_early("f 10 g the c") fails :unknown("the")
+  expect parse_early("f 10 g thenc") fails :unknown("thenc")
+}
+
+test "a bill's town isn't this week's, and a plan has only one of each" {
+  expect parse_early(each("then c", "then c 10 g")) fails :missing(:town)
+  expect parse_early("f 10 g then c d") fails :repeated(:town)
+  expect parse_early("f 10 g then c then {each("c", "d")}") fails :repeated(:bill)
+}
+
+test "a bill is refused in the last week, unless the plan has another mistake" {
+  expect parse("f 10 g then c", weeks_left: 1) is :play(_)
+  expect parse("f 10 g", weeks_left: 0) is :play(_)
+  expect parse("f 10 g then c", weeks_left: 0) fails :no_next_week
+  expect parse("then c f 10", weeks_left: 0) fails :missing(:style)
+  expect parse("f 10 g then c then d", weeks_left: 0) fails :repeated(:bill)
 }

@@ -3,10 +3,9 @@
 // Plays one season, a line at a time. Only this module uses ports.
 import cli
 import io
-import ./commands
+import ./commands { Turn }
 import ./gossip
 import ./help
-import ./offers { Plan }
 import ./screens
 import ./season { Season }
 
@@ -18,11 +17,11 @@ data Options {
 Options is cli.Cli { seed as "--seed N" }
 
 // Asks until the player gives a plan. Returns none if they quit, or the input ends.
-fn ask_for_plan(edit input: io.Reader, board: Str) -> Plan? {
+fn ask_for_plan(edit input: io.Reader, board: Str, weeks_left: Size) -> Turn? {
   // A mistake is never taken for a plan, or for a wish to stop.
   claim if succeeds {
     match result {
-      some(plan) => last commands.parse returned :play(typed) and typed == plan
+      some(turn) => last commands.parse returned :play(typed) and typed == turn
       none => last commands.parse returned :quit or last io.Reader.read_line returned none
     }
   }
@@ -31,7 +30,7 @@ fn ask_for_plan(edit input: io.Reader, board: Str) -> Plan? {
   claim if fails { io.Reader.read_line failed _ }
 
   // Each line is parsed as it was typed, and none is skipped.
-  claim before commands.parse(text) {
+  claim before commands.parse(text, _) {
     last io.Reader.read_line returned some(line) and text == line.utf8_lossy()
   }
 
@@ -43,13 +42,13 @@ fn ask_for_plan(edit input: io.Reader, board: Str) -> Plan? {
   loop {
     Console.print(screens.prompt)
     line = try input.read_line()
-    command = commands.parse(line.utf8_lossy()) catch mistake {
+    command = commands.parse(line.utf8_lossy(), weeks_left) catch mistake {
       Console.print(mistake.advice())
       continue
     }
 
     match command {
-      :play(plan) => return plan
+      :play(turn) => return turn
       :look => Console.print(board)
       :help => Console.print(help.text())
       :quit => return none
@@ -58,15 +57,20 @@ fn ask_for_plan(edit input: io.Reader, board: Str) -> Plan? {
 }
 
 fn play(seed: Int) {
-  // A week is only played on the plan that was just read, and no plan is played twice.
-  claim before Season.play_week(_, plan) {
-    last ask_for_plan returned some(typed) and typed == plan
+  // A week is only played on the plan and bill that were just read, and no plan is played twice.
+  claim before Season.play_week(_, plan, bill) {
+    last ask_for_plan returned some(typed) and typed.plan == plan and typed.bill == bill
   }
 
-  claim before Season.play_week(_, _) { Season.play_week.calls.size + 1 == ask_for_plan.calls.size }
+  claim before Season.play_week(_, _, _) {
+    Season.play_week.calls.size + 1 == ask_for_plan.calls.size
+  }
 
   // The season is never begun again or wound back, which would undo its pulls and its takings.
-  claim before Season.play_week(current, _) { current.weeks_played == Season.play_week.calls.size }
+  claim before Season.play_week(current, _, _) {
+    current.weeks_played == Season.play_week.calls.size
+  }
+
   claim before screens.closing(closed) { closed.weeks_played == Season.play_week.calls.size }
 
   // The season only closes early if the player stops, or the input can't be read.
@@ -79,8 +83,8 @@ fn play(seed: Int) {
   Console.print(screens.welcome(seed))
   while not season.is_over() {
     news = season.news()
-    plan = ask_for_plan(edit input, screens.board(news)) else break
-    report = season.play_week(plan)
+    turn = ask_for_plan(edit input, screens.board(news), news.weeks_left) else break
+    report = season.play_week(turn.plan, turn.bill)
     Console.print(screens.week(report, season))
     Console.print("\n" + gossip.lines(news, report).join("\n"))
   }

@@ -1,7 +1,7 @@
 // These tests run the real main on a simulated machine.
 import unicode
 import server/scenarios { run_command, start_command }
-import ./offers { Style }
+import ./offers { Plan, Style }
 import ./towns { Town }
 
 fn with_game(scene: fn()) { scenarios.run(main, autostart: false, scene) }
@@ -57,11 +57,13 @@ const slips: List<(Text, Text)> = [
   ("a 1o g", "A price is a whole number of pence, such as 8 or 8d."),
   ("a 8 gentel", "\"gentel\" isn't a town, a price or a style."),
   ("a 8 quit", "\"quit\" isn't a town, a price or a style."),
+  ("a 8 g then", "Name next week's town after \"then\"."),
+  ("a 8 g then b then c", "Your plan has room for only one bill."),
 ]
 
 type Price = Int where 0 <= it <= 20
-type Slip = Int where 0 <= it < 7
-type Line = plan(Town, Price, Style) | slip(Slip) | look | help
+type Slip = Int where 0 <= it < 9
+type Line = plan(Town, Price, Style, bill: Town?) | slip(Slip) | look | help
 type Lines = List<Line> where it.size <= 12
 
 test "each line gets its own answer, and only a plan moves the season on" (seed: Int, lines: Lines)
@@ -72,9 +74,15 @@ test "each line gets its own answer, and only a plan moves the season on" (seed:
   for line in lines {
     news = season.news()
     match line {
-      :plan(town, price, style) => {
-        input.add("{town.name} {price} {style.name}\n")
-        report = season.play_week(Plan { town, price, style })
+      :plan(town, price, style, bill) => {
+        input.add("{town.name} {price} {style.name}")
+        input.add(if bill is some(next) { " then {next.name}\n" } else { "\n" })
+        if bill is not none and season.weeks_played == 11 {
+          answers += ["There's no market after this one.", screens.prompt]
+          continue
+        }
+
+        report = season.play_week(Plan { town, price, style }, bill)
         answers += [screens.week(report, season), ""] + gossip.lines(news, report)
         if season.is_over() { break }
         answers.push(screens.board(season.news()))
@@ -99,6 +107,21 @@ test "each line gets its own answer, and only a plan moves the season on" (seed:
   answers.push(screens.closing(season))
   with_game(() => {
     expect run_command("--seed {seed}", input: input).stdout == answers.join("\n") + "\n"
+  })
+}
+
+// Each of these is a command, and then all that it prints, with what's typed after "> ".
+const sessions = embed "sessions/"
+
+test "each sample session is played just as it's written" with scenarios {
+  session = sessions[each(0..sessions.size)].1.utf8() else panic("a session is text")
+  lines = session.lines()
+  typed = lines.filter_map(line => line.strip_prefix("> "))
+  printed = lines[1..].filter(line => not line.starts_with("> "))
+  with_game(() => {
+    result = run_command(lines[0].trim_prefix("$ barbers "), input: typed.join("\n") + "\n")
+    expect result.exit_code == 0 and result.stderr == ""
+    expect result.stdout == printed.join("\n") + "\n"
   })
 }
 

@@ -1,5 +1,6 @@
 // What's common knowledge as a week begins. The player and the rivals plan from the same news, and
 // it has no prices and no takings in it.
+import ./bills { Bill }
 import ./forecast { Forecast, Ride }
 import ./offers { Barber, Pence, Standing }
 import ./towns { Town }
@@ -14,6 +15,7 @@ pub data News {
   mean_purses: List<Pence>,   // In the order of Town.all.
   standings: List<Standing>,  // In the order of Barber.all.
   your_rides: List<Ride>,
+  your_bill: Bill? = none,
 }
 
 pub spec fn sufferers_in(town: Town, ache: Ache, villagers: [Villager]) -> Int {

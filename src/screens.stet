@@ -1,5 +1,6 @@
 // All that the game says to the player, as text that fits in 80 columns.
 import unicode { format_table, truncate }
+import ./bills { Bill }
 import ./market
 import ./news { News }
 import ./offers { Barber, Day, Style, seats_after, trust }
@@ -18,6 +19,7 @@ pub fn welcome(seed: Int) -> Text {
     Against you ride Widow Clove, who is gentle and dear; Hasty Hob, who is neither;
     and Doctor Fox, who would very much like to know where you're going next.
     Type "help" to learn how villagers choose, or "quit" to close the season.
+    Add "then" and a town to a plan to post bills there for next week.
     """
 }
 
@@ -37,13 +39,17 @@ pub fn board(news: News) -> Text {
     )
   }
 
-  """
+  screen = """
 
     === Week {weeks_in_season - news.weeks_left} of {weeks_in_season} ===
     {format_table(rows, [:left, :right, :right, :right, :right, :right]).trim_end()}
     Your reputation is {you.reputation}, which is worth {trust(you.reputation)}d to a customer.
     """
+
+  if news.your_bill is some(bill) { "{screen}\n{reminder(bill)}" } else { screen }
 }
+
+fn reminder(bill: Bill) -> Text { "Your bills promise {bill.town.title} this week." }
 
 fn count_or_dot(count: Size) -> Text {
   if count == 0 { "." } else { "{count}" }

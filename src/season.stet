@@ -2,6 +2,7 @@
 part proofs/season
 
 import random
+import ./bills { Bill }
 import ./forecast { Ride }
 import ./market {
   Choices, all_chose_best, fees_booked, is_outcome, paid_to, pulled_by, teeth_booked,
@@ -23,6 +24,7 @@ pub type Season {
   pub readonly sales: List<Offer>,  // The offer that was taken, for each tooth pulled so far.
   standings: List<Standing>,        // In the order of Barber.all.
   your_rides: List<Ride>,
+  your_bill: Bill?,  // The bill that names the coming week.
   opening_money: Int,
 }
   claim @standings.size == Barber.all.size
@@ -71,6 +73,7 @@ pub fn Season.among(take villagers: List<Villager>) -> Season {
     villagers,
     sales: [],
     your_rides: [],
+    your_bill: none,
     standings: Barber.all.map(barber => Standing {
       town: barber.home,
       reputation: first_reputation,
@@ -102,6 +105,7 @@ pub fn Season.news(self) -> News {
     mean_purses: mean_purses(@villagers),
     standings: @standings,
     your_rides: @your_rides,
+    your_bill: @your_bill,
   }
 }
 
@@ -177,8 +181,10 @@ spec fn is_sole(offer: Offer, offers: [Offer]) -> Bool {
 
 fn on_day(offers: [Offer], day: Day) -> List<Offer> { offers.filter(offer => offer.day == day) }
 
-pub fn Season.play_week(edit self, plan: Plan) -> WeekReport {
+// `next_town` is where you post bills for the following week, if anywhere.
+pub fn Season.play_week(edit self, plan: Plan, next_town: Town? = none) -> WeekReport {
   require not @is_over()
+  require next_town is none or @weeks_left() > 0
 
   // Yours is the first offer on market day, and all the others were settled beforehand.
   claim result.market.offers.first() is some(yours) and yours.barber == :you and yours.plan == plan
@@ -250,6 +256,7 @@ pub fn Season.play_week(edit self, plan: Plan) -> WeekReport {
   proof each_works_once(eve.offers, market.offers)
   for edit villager in @villagers { villager.rot(1) }
   @your_rides.push(ride)
+  @your_bill = next_town.map(town => Bill { town })
   @weeks_played += 1
   WeekReport { eve, market }
 }
@@ -335,4 +342,5 @@ spec fn look_alike(one: Season, another: Season) -> Bool {
       == another.standings.map(each => (each.town, each.reputation))
     and one.your_rides.map(ride => (ride.from, ride.to, ride.sorest))
       == another.your_rides.map(ride => (ride.from, ride.to, ride.sorest))
+    and one.your_bill?.town == another.your_bill?.town
 }

@@ -60,3 +60,17 @@ test "what you charged makes no difference to the rivals, if the same villagers 
     expect this.eve.offers + this.market.offers == that.eve.offers + that.market.offers
   }
 }
+
+test "a bill changes nothing in the week when it's posted, and names just the next" (
+  seed: Int,
+  plan: Plan,
+  town: Town,
+) {
+  var silent = Season.new(seed), billed = Season.new(seed)
+  expect billed.play_week(plan, town) == silent.play_week(plan)
+  expect billed.news().your_bill?.town == town
+  expect News { ..billed.news(), your_bill: none } == silent.news()
+
+  _ = billed.play_week(plan)
+  expect billed.news().your_bill is none
+}
