@@ -8,7 +8,9 @@ import ./towns { Town }
 import ./villagers { Villager }
 
 type Price = Int where 0 <= it <= 20
-data Move { town: Town, price: Price, style: Style }
+
+// A move that honors its bill goes to the promised town, if there is one, and not to `town`.
+data Move { town: Town, price: Price, style: Style, honors_bill: Bool, bill: Town? }
 
 fn legs(from: Town, to: Town) -> Int { [0, 1, 2, 3, 2, 1][(Int(from) - Int(to)).abs()] }
 
@@ -20,9 +22,22 @@ fn relief(villager: Villager) -> Int {
   if decay < 0 { 0 } else if decay < 3 { 6 } else if decay < 6 { 11 } else { 17 }
 }
 
-fn surplus(villager: Villager, offer: Offer) -> Int {
+data Account { town: Town, reputation: Int = 20, takings: Int = 0, teeth: Int = 0 }
+
+data Model {
+  villagers: List<Villager>,
+  accounts: List<Account>,
+  promised: Town? = none,
+  bills_kept: List<Bool> = [],  // Whether each earlier week's bill was kept.
+}
+
+fn Model.is_doubted(self) -> Bool { @bills_kept.last() == false }
+
+fn Model.surplus(self, villager: Villager, offer: Offer) -> Int {
   var pence = relief(villager) + offer.reputation / 10 - offer.plan.price
-  pence -= legs(villager.home, offer.plan.town) * if offer.day == :eve { 8 } else { 4 }
+  var per_leg = if offer.day == :eve { 8 } else { 4 }
+  if offer.barber == :you and offer.plan.town == @promised { per_leg = 2 }
+  pence -= legs(villager.home, offer.plan.town) * per_leg
   if offer.plan.style == :quick {
     pence -= if villager.temper == :timid { 6 } else { 1 }
   }
@@ -31,15 +46,12 @@ fn surplus(villager: Villager, offer: Offer) -> Int {
 }
 
 // Returns what the villager would have to spare, or none if they wouldn't take the offer.
-fn to_spare(villager: Villager, offer: Offer, week: Int) -> Int? {
+fn Model.to_spare(self, villager: Villager, offer: Offer, week: Int) -> Int? {
   if relief(villager) == 0 or offer.plan.price > villager.purse { return none }
-  pence = surplus(villager, offer)
+  pence = @surplus(villager, offer)
   wanted = if villager.temper == :thrifty { min(12 - week, 4) } else { 0 }
   if pence >= wanted { pence } else { none }
 }
-
-data Account { town: Town, reputation: Int = 20, takings: Int = 0, teeth: Int = 0 }
-data Model { villagers: List<Villager>, accounts: List<Account> }
 
 fn Model.check_day(edit self, day: DayReport, week: Int) {
   expect day.villagers == @villagers
@@ -49,6 +61,10 @@ fn Model.check_day(edit self, day: DayReport, week: Int) {
     most = quick_seats(account.town, offer.plan.town)
     seats.push(if offer.plan.style == :quick { most } else { most / 2 })
     expect offer.seats == seats.last()
+    if offer.barber == :you and @promised is some(town) and town != offer.plan.town {
+      account.reputation -= min(account.reputation, 5)
+    }
+
     expect offer.reputation == account.reputation
     account.town = offer.plan.town
   }
@@ -56,7 +72,7 @@ fn Model.check_day(edit self, day: DayReport, week: Int) {
   for turn in 0..@villagers.size {
     var best: Int? = none, most = -1
     for at, offer in day.offers {
-      pence = to_spare(@villagers[turn], offer, week) else continue
+      pence = @to_spare(@villagers[turn], offer, week) else continue
       if seats[at] > 0 and pence > most {
         best = at
         most = pence
@@ -109,8 +125,23 @@ fn Model.board(self, week: Int) -> List<Text> {
     lines.push("{line} {seats}/{seats / 2} {here.map(barber => barber.nickname).join(", ")}".trim())
   }
 
-  lines
-    + ["Your reputation is {you.reputation}, which is worth {you.reputation / 10}d to a customer."]
+  lines.push(
+    "Your reputation is {you.reputation}, which is worth {you.reputation / 10}d to a customer."
+  )
+  town = @promised else return lines
+  if @is_doubted() {
+    lines + ["Your bills promise {town.title} this week, but your word is in doubt."]
+  } else {
+    lines + ["Your bills promise {town.title} this week."]
+  }
+}
+
+// The model is as the week began.
+fn Model.bill_talk(self, worked_in: Town) -> List<Text> {
+  town = @promised else return []
+  if town == worked_in { return ["You kept your word to {town.title}."] }
+  repute = max(@accounts[0].reputation - 5, 0)
+  ["You broke your word to {town.title}, and began work with a repute of {repute}."]
 }
 
 // `before` is the model as the week began.
@@ -164,11 +195,11 @@ const fates: List<Text> = [
 ]
 
 // Returns the position in `fates` of what became of a villager with an ache.
-fn fate(villager: Villager, taken: Offer?, yours: Offer, week: Int) -> Int {
+fn Model.fate(self, villager: Villager, taken: Offer?, yours: Offer, week: Int) -> Int {
   if taken is some(offer) { return Int(offer.barber) }
-  if to_spare(villager, yours, week) is not none { return 4 }
+  if @to_spare(villager, yours, week) is not none { return 4 }
   if yours.plan.price > villager.purse { return 6 }
-  if surplus(villager, yours) >= 0 { 5 } else { 7 }
+  if @surplus(villager, yours) >= 0 { 5 } else { 7 }
 }
 
 // The model is as the week began.
@@ -180,7 +211,7 @@ fn Model.town_talk(self, report: WeekReport, week: Int) -> List<Text> {
     if villager.home != yours.plan.town {
       if taken == yours { walkers += 1 }
     } else if relief(villager) > 0 {
-      counts[fate(villager, taken, yours, week)] += 1
+      counts[@fate(villager, taken, yours, week)] += 1
     }
   }
 
@@ -209,13 +240,17 @@ test "a whole season agrees with the model" (seed: Int, moves: [Move; 12]) {
     before = copy model
     expect unpadded(screens.board(news)) == model.board(at + 1)
 
-    report = season.play_week(Plan { town: move.town, price: move.price, style: move.style })
+    town = if move.honors_bill and model.promised is some(promised) { promised } else { move.town }
+    bill = if at < 11 { move.bill } else { none }
+    report = season.play_week(Plan { town, price: move.price, style: move.style }, bill)
     offers = report.eve.offers + report.market.offers
     expect offers.map(offer => Int(offer.barber)).sorted() == [0, 1, 2, 3]
     expect report.eve.offers.size <= 1
 
     model.check_day(report.eve, at + 1)
     model.check_day(report.market, at + 1)
+    if model.promised is some(promised) { model.bills_kept.push(promised == town) }
+    model.promised = bill
     for edit villager in model.villagers {
       if villager.tooth is :rotting(decay) { villager.tooth = :rotting(decay + 1) }
     }
@@ -233,9 +268,13 @@ test "a whole season agrees with the model" (seed: Int, moves: [Move; 12]) {
     expect unpadded(screens.week(report, season)) == model.results(before, offers)
     expect unpadded(screens.closing(season)) == model.closing(at + 1)
 
+    heard = gossip.lines(news, report)
+    bill_talk = before.bill_talk(town)
+    expect heard[..bill_talk.size] == bill_talk
+
     // An ambush takes one line, or two if it found the player. gossip.tests checks their words.
-    ambush_lines = report.eve.offers.sum(offer => if offer.plan.town == move.town { 2 } else { 1 })
-    told = gossip.lines(news, report)[ambush_lines..].join("\n")
+    ambush_lines = report.eve.offers.sum(offer => if offer.plan.town == town { 2 } else { 1 })
+    told = heard[bill_talk.size + ambush_lines..].join("\n")
     expect unpadded(told) == before.town_talk(report, at + 1)
   }
 

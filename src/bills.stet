@@ -1,5 +1,16 @@
 // The bills that the player posts, to promise a town for the next week.
+import ./offers { Offer, Plan }
 import ./towns { Town }
 
+pub const cost_of_breaking = 5  // This is in points of reputation.
+
 // A bill in the week that it names.
-pub data Bill { town: Town }
+pub data Bill { town: Town, is_believed: Bool }
+
+pub fn Bill.is_kept_by(self, plan: Plan) -> Bool { plan.town == @town }
+
+// Returns the player's offer as the villagers find it, once the bill has been kept or broken.
+pub fn Bill.settle(self, offer: Offer) -> Offer {
+  if @is_kept_by(offer.plan) { return Offer { ..offer, is_as_promised: true } }
+  Offer { ..offer, reputation: max(offer.reputation - cost_of_breaking, 0) }
+}

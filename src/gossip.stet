@@ -29,7 +29,14 @@ fn excuse(villager: Villager, yours: Offer, weeks_left: Size) -> Excuse {
 // `news` is from the start of the week.
 pub fn lines(news: News, report: WeekReport) -> List<Text> {
   yours = report.market.offers[0]
-  ambush_lines(news, report, yours) + town_lines(news, report, yours)
+  bill_lines(news, yours) + ambush_lines(news, report, yours) + town_lines(news, report, yours)
+}
+
+fn bill_lines(news: News, yours: Offer) -> List<Text> {
+  bill = news.your_bill else return []
+  town = bill.town.title
+  if bill.is_kept_by(yours.plan) { return ["You kept your word to {town}."] }
+  ["You broke your word to {town}, and began work with a repute of {yours.reputation}."]
 }
 
 fn ambush_lines(news: News, report: WeekReport, yours: Offer) -> List<Text> {

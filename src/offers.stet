@@ -38,7 +38,21 @@ pub data Visit { barber: Barber, plan: Plan, day: Day }
 pub data Standing { town: Town, reputation: Reputation }
 
 // A visit as the villagers find it.
-pub data Offer { barber: Barber, plan: Plan, day: Day, reputation: Reputation, seats: Size }
+pub data Offer {
+  barber: Barber,
+  plan: Plan,
+  day: Day,
+  reputation: Reputation,
+  seats: Size,
+  is_as_promised: Bool = false,  // The barber's own bills named this town.
+}
+
+pub const pence_per_promised_leg = 2
+
+// Returns what each leg of the walk to this barber's chair costs a villager.
+pub fn Offer.pence_per_leg(self) -> Int {
+  if @is_as_promised { pence_per_promised_leg } else { @day.pence_per_leg }
+}
 
 const working_hours = 10
 const hours_per_leg = 2

@@ -49,7 +49,10 @@ pub fn board(news: News) -> Text {
   if news.your_bill is some(bill) { "{screen}\n{reminder(bill)}" } else { screen }
 }
 
-fn reminder(bill: Bill) -> Text { "Your bills promise {bill.town.title} this week." }
+fn reminder(bill: Bill) -> Text {
+  doubt = if bill.is_believed { "" } else { ", but your word is in doubt" }
+  "Your bills promise {bill.town.title} this week{doubt}."
+}
 
 fn count_or_dot(count: Size) -> Text {
   if count == 0 { "." } else { "{count}" }

@@ -24,7 +24,8 @@ pub type Season {
   pub readonly sales: List<Offer>,  // The offer that was taken, for each tooth pulled so far.
   standings: List<Standing>,        // In the order of Barber.all.
   your_rides: List<Ride>,
-  your_bill: Bill?,  // The bill that names the coming week.
+  your_bill: Bill?,    // The bill that names the coming week.
+  is_word_good: Bool,  // This is false from when a bill is broken until another is kept.
   opening_money: Int,
 }
   claim @standings.size == Barber.all.size
@@ -74,6 +75,7 @@ pub fn Season.among(take villagers: List<Villager>) -> Season {
     sales: [],
     your_rides: [],
     your_bill: none,
+    is_word_good: true,
     standings: Barber.all.map(barber => Standing {
       town: barber.home,
       reputation: first_reputation,
@@ -248,7 +250,12 @@ pub fn Season.play_week(edit self, plan: Plan, next_town: Town? = none) -> WeekR
 
   theirs = @rival_offers()
   proof days_divide(theirs)
-  your_offer = Visit { barber: :you, plan, day: :market }.offer(@standing(:you))
+  var your_offer = Visit { barber: :you, plan, day: :market }.offer(@standing(:you))
+  if @your_bill is some(bill) {
+    your_offer = bill.settle(your_offer)
+    @is_word_good = bill.is_kept_by(plan)
+  }
+
   ride = Ride { from: @standing(:you).town, to: plan.town, sorest: @news().sorest_town() }
   weeks_left = @weeks_left()
   eve = @work(on_day(theirs, :eve), weeks_left)
@@ -256,7 +263,7 @@ pub fn Season.play_week(edit self, plan: Plan, next_town: Town? = none) -> WeekR
   proof each_works_once(eve.offers, market.offers)
   for edit villager in @villagers { villager.rot(1) }
   @your_rides.push(ride)
-  @your_bill = next_town.map(town => Bill { town })
+  @your_bill = next_town.map(town => Bill { town, is_believed: @is_word_good })
   @weeks_played += 1
   WeekReport { eve, market }
 }

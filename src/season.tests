@@ -74,3 +74,27 @@ test "a bill changes nothing in the week when it's posted, and names just the ne
   _ = billed.play_week(plan)
   expect billed.news().your_bill is none
 }
+
+fn idle_in(town: Town) -> Plan { Plan { town, price: 9, style: :gentle } }
+
+test "each broken bill costs 5 points, once, down to 0" {
+  var season = Season.among([])
+  for left in [15, 10, 5, 0, 0] {
+    _ = season.play_week(idle_in(:acheford), :crownhill)
+    expect season.play_week(idle_in(:acheford)).market.offers[0].reputation == left
+    expect season.standing(:you).reputation == left
+  }
+}
+
+test "a broken bill is remembered, however long ago, until another is kept" {
+  var season = Season.among([])
+  _ = season.play_week(idle_in(:acheford), :crownhill)
+  expect season.news().your_bill == Bill { town: :crownhill, is_believed: true }
+
+  for _ in 0..each(0, 1, 8) { _ = season.play_week(idle_in(:acheford)) }
+  _ = season.play_week(idle_in(:acheford), :dentdale)
+  expect season.news().your_bill == Bill { town: :dentdale, is_believed: false }
+
+  _ = season.play_week(idle_in(:dentdale), :dentdale)
+  expect season.news().your_bill == Bill { town: :dentdale, is_believed: true }
+}

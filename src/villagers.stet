@@ -62,7 +62,8 @@ pub spec fn pain(tooth: Tooth) -> Int {
 }
 
 pub spec fn worth(villager: Villager, offer: Offer) -> Int {
-  walk = distance(villager.home, offer.plan.town) * if offer.day == :eve { 8 } else { 4 }
+  per_leg = if offer.is_as_promised { 2 } else if offer.day == :eve { 8 } else { 4 }
+  walk = distance(villager.home, offer.plan.town) * per_leg
   fear = if offer.plan.style == :gentle { 0 } else if villager.temper == :timid { 6 } else { 1 }
   pain(villager.tooth) + offer.reputation / 10 - walk - fear - offer.plan.price
 }
@@ -92,7 +93,7 @@ pub fn Villager.gain(self, offer: Offer) -> Int {
   claim result == worth(self, offer)
 
   ache = @tooth.ache() else panic("only a villager with an ache could take an offer")
-  walk = @home.legs_to(offer.plan.town) * offer.day.pence_per_leg
+  walk = @home.legs_to(offer.plan.town) * offer.pence_per_leg()
   ache.relief + trust(offer.reputation) - walk - dread(@temper, offer.plan.style) - offer.plan.price
 }
 
@@ -140,6 +141,7 @@ pub proof fn the_dearer_twin_is_never_taken(
   require offers.has(cheap), dear.plan.price > cheap.plan.price
   require dear.plan.town == cheap.plan.town, dear.plan.style == cheap.plan.style
   require dear.day == cheap.day, dear.reputation == cheap.reputation
+  require dear.is_as_promised == cheap.is_as_promised
 
   claim villager.choose(offers, weeks_left) != dear
 }

@@ -29,6 +29,12 @@ test "the ache and the reputation are weighed against the fee, the walk and the 
   expect Villager { ..throbbing, tooth: :rotting(6) }.gain(offer(:you, 4)) == 13
 }
 
+test "the walk to a barber who came as promised costs 2d a leg" {
+  promised = Offer { ..offer(:you, 4, town: :dentdale), is_as_promised: true }
+  expect throbbing.gain(promised) == 1
+  expect chosen_barber(throbbing, [offer(:hob, 0, town: :dentdale), promised]) == "you"
+}
+
 test "a villager pays up to what relief is worth, and up to their last penny" {
   expect chosen_barber(throbbing, [offer(:you, 11)]) == "you"
   expect chosen_barber(throbbing, [offer(:you, 12)]) == "nobody"
