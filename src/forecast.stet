@@ -1,4 +1,5 @@
-// Guesses the player's next town, by trying a few habits against the weeks gone by.
+// Guesses the player's next town, from their bills or by trying a few habits against the weeks gone
+// by.
 import ./towns { Town }
 
 // One of the player's journeys. `sorest` is the town that ached most when they set out.
@@ -9,8 +10,16 @@ pub type Habit = keeps_stride | retraces_route | chases_aches
 // A habit scores for each of the last three weeks that it would have called, latest first.
 const points_for_hit = [3, 2, 1]
 
-// `confidence` is the habit's score, from 1 to 6.
-pub data Forecast { town: Town, habit: Habit, confidence: Int }
+// What a forecast goes by.
+pub type Clue = habit(Habit) | bills
+
+// `confidence` is on the scale of a habit's score, from 1 to 6.
+pub data Forecast { town: Town, clue: Clue, confidence: Int }
+
+// A bill that's believed is as sure as a habit that has called every week.
+pub fn from_bills(town: Town) -> Forecast {
+  Forecast { town, clue: :bills, confidence: points_for_hit.sum() }
+}
 
 // Returns the earlier ride out of `from` that followed the most weeks like those just gone, since a
 // circuit may leave a town by two roads. The latest of equals wins.
@@ -61,7 +70,8 @@ fn Habit.score(self, rides: [Ride]) -> Int {
 pub fn next_town(rides: [Ride], sorest: Town) -> Forecast? {
   from = (try rides.last()).to
   forecasts = Habit.all.filter_map(habit => {
-    Forecast { town: try habit.guess(rides, from, sorest), habit, confidence: habit.score(rides) }
+    town = try habit.guess(rides, from, sorest)
+    Forecast { town, clue: :habit(habit), confidence: habit.score(rides) }
   })
 
   forecasts.filter(each => each.confidence > 0).max_by(each => each.confidence)

@@ -11,20 +11,21 @@ test "there's no forecast until a habit has shown" {
 }
 
 test "a steady tour is forecast with growing confidence, either way round" {
-  expect after("abc") == Forecast { town: :dentdale, habit: :keeps_stride, confidence: 3 }
-  expect after("abcd") == Forecast { town: :eyetooth, habit: :keeps_stride, confidence: 5 }
-  expect after("edcba") == Forecast { town: :fangfoss, habit: :keeps_stride, confidence: 6 }
+  expect after("abc") == Forecast { town: :dentdale, clue: :habit(:keeps_stride), confidence: 3 }
+  expect after("abcd") == Forecast { town: :eyetooth, clue: :habit(:keeps_stride), confidence: 5 }
+  expect after("edcba") == Forecast { town: :fangfoss, clue: :habit(:keeps_stride), confidence: 6 }
 }
 
 test "staying put is forecast" { expect after("accc")?.town == :crownhill }
 
 test "a route that repeats is forecast" {
-  expect after("adcadca") == Forecast { town: :dentdale, habit: :retraces_route, confidence: 6 }
+  expect after("adcadca")
+    == Forecast { town: :dentdale, clue: :habit(:retraces_route), confidence: 6 }
 }
 
 test "a circuit that passes through a town twice is forecast" {
   expect after("afafefafefaf")
-    == Forecast { town: :eyetooth, habit: :retraces_route, confidence: 6 }
+    == Forecast { town: :eyetooth, clue: :habit(:retraces_route), confidence: 6 }
 }
 
 // These are all the circuits that fit into a season three times. The aches are worst elsewhere.
@@ -45,7 +46,7 @@ test "any circuit of up to four weeks is forecast, after two laps and a week" {
 test "a player who follows the aches is expected where they're worst" {
   rides = [Ride { from: :acheford, to: :dentdale, sorest: :dentdale }]
   expect next_town(rides, :bridgework)
-    == Forecast { town: :bridgework, habit: :chases_aches, confidence: 3 }
+    == Forecast { town: :bridgework, clue: :habit(:chases_aches), confidence: 3 }
 }
 
 test "breaking a habit shakes the forecast, and old weeks are forgotten" {

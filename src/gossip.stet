@@ -1,5 +1,5 @@
 // What the player hears after market day, so that they can learn from it.
-import ./forecast { Habit }
+import ./forecast { Clue }
 import ./market
 import ./news { News }
 import ./offers { Barber, Offer }
@@ -14,10 +14,11 @@ table Excuse   | words: Str {
   not_worth_it | "thought the ache the lesser evil"
 }
 
-table rumor(habit: Habit) -> Str {
-  :keeps_stride   => "each week you ride just as you did the last"
-  :retraces_route => "you always take the same road"
-  :chases_aches   => "you always go where it hurts most"
+table rumor(clue: Clue) -> Str {
+  :habit(:keeps_stride)   => "each week you ride just as you did the last"
+  :habit(:retraces_route) => "you always take the same road"
+  :habit(:chases_aches)   => "you always go where it hurts most"
+  :bills                  => "your bills gave you away"
 }
 
 fn excuse(villager: Villager, yours: Offer, weeks_left: Size) -> Excuse {
@@ -48,7 +49,7 @@ fn ambush_lines(news: News, report: WeekReport, yours: Offer) -> List<Text> {
     return ["{rival} hurried to {town} to get there before you, and guessed wrong."]
   }
 
-  ["{rival} slipped into {town} a day ahead of you!", "The word is that {rumor(forecast.habit)}."]
+  ["{rival} slipped into {town} a day ahead of you!", "The word is that {rumor(forecast.clue)}."]
 }
 
 // Accounts for everyone in the player's town who began the week with an ache.

@@ -1,3 +1,4 @@
+import ./bills { Bill }
 import ./forecast { Ride }
 import ./offers { Plan }
 import ./samples { offer, throbbing }
@@ -87,4 +88,26 @@ test "the word about you names the habit that gave you away" {
 
   expect lines(news, report)[..2]
     == ["Widow Clove slipped into Acheford a day ahead of you!", "The word is that {word}."]
+}
+
+test "the news begins with your word, and blames your bills only if they were believed" {
+  (is_believed, word) =
+    each((true, "your bills gave you away"), (false, "you always go where it hurts most"))
+  news = News {
+    ..Season.among([]).news(),
+    your_rides: rides_through([:acheford, :fangfoss]),
+    your_bill: Bill { town: :acheford, is_believed },
+  }
+
+  var nobody = List<Villager>()
+  report = WeekReport {
+    eve: day(edit nobody, [Offer { ..offer(:widow, 8), day: :eve }]),
+    market: day(edit nobody, [offer(:you, 8)]),
+  }
+
+  expect lines(news, report)[..3] == [
+    "You kept your word to Acheford.",
+    "Widow Clove slipped into Acheford a day ahead of you!",
+    "The word is that {word}.",
+  ]
 }

@@ -65,4 +65,13 @@ pub fn News.sorest_town(self) -> Town {
     else panic("there are towns")
 }
 
-pub fn News.forecast(self) -> Forecast? { forecast.next_town(@your_rides, @sorest_town()) }
+// Returns the town that the player's bills promise this week, unless they're doubted.
+pub fn News.believed_town(self) -> Town? {
+  bill = try @your_bill
+  if bill.is_believed { bill.town } else { none }
+}
+
+pub fn News.forecast(self) -> Forecast? {
+  if @believed_town() is some(town) { return forecast.from_bills(town) }
+  forecast.next_town(@your_rides, @sorest_town())
+}

@@ -1,3 +1,4 @@
+import ./bills { Bill }
 import ./forecast { Ride }
 import ./news { mean_purses, survey }
 import ./offers { Standing }
@@ -63,6 +64,18 @@ test "one rival slips in ahead of a player whose habit has shown" {
   villagers = crowd(:acheford, 10) + crowd(:fangfoss, 10)
   expect early_towns(after_staying(each(0, 1), villagers)) == []
   expect early_towns(after_staying(each(2..6), villagers)) == [:acheford]
+}
+
+test "a believed bill draws the ambush, whatever the player's habits" {
+  news = after_staying(each(0, 5), crowd(:acheford, 10) + crowd(:fangfoss, 10))
+  bill = Bill { town: :fangfoss, is_believed: true }
+  expect early_towns(News { ..news, your_bill: bill }) == [:fangfoss]
+}
+
+test "rivals pay no heed to a doubted bill" {
+  news = after_staying(each(0, 5), crowd(:acheford, 10) + crowd(:fangfoss, 10))
+  bill = Bill { town: each(Town.all), is_believed: false }
+  expect visits(News { ..news, your_bill: bill }) == visits(news)
 }
 
 test "no rival wastes a week on a town with nothing to steal" {

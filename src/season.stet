@@ -349,5 +349,6 @@ spec fn look_alike(one: Season, another: Season) -> Bool {
       == another.standings.map(each => (each.town, each.reputation))
     and one.your_rides.map(ride => (ride.from, ride.to, ride.sorest))
       == another.your_rides.map(ride => (ride.from, ride.to, ride.sorest))
-    and one.your_bill?.town == another.your_bill?.town
+    and one.your_bill.map(bill => (bill.town, bill.is_believed))
+      == another.your_bill.map(bill => (bill.town, bill.is_believed))
 }

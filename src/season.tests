@@ -1,3 +1,4 @@
+import ./forecast { Forecast }
 import ./samples { throbbing }
 import ./towns { Town }
 
@@ -97,4 +98,20 @@ test "a broken bill is remembered, however long ago, until another is kept" {
 
   _ = season.play_week(idle_in(:dentdale), :dentdale)
   expect season.news().your_bill == Bill { town: :dentdale, is_believed: true }
+}
+
+test "a believed bill replaces the forecast for a week, and habits are learned from real rides" {
+  var billed = Season.among([]), silent = Season.among([])
+  for week in 1..=5 {
+    plan = idle_in(Town.acheford.ahead(week))
+    _ = billed.play_week(plan, :acheford)
+    _ = silent.play_week(plan)
+    expected = if week == 1 {
+      Forecast { town: :acheford, clue: :bills, confidence: 6 }
+    } else {
+      silent.news().forecast()
+    }
+
+    expect billed.news().forecast() == expected
+  }
 }
