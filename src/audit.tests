@@ -49,6 +49,8 @@ fn Model.surplus(self, villager: Villager, offer: Offer) -> Int {
 fn Model.to_spare(self, villager: Villager, offer: Offer, week: Int) -> Int? {
   if relief(villager) == 0 or offer.plan.price > villager.purse { return none }
   pence = @surplus(villager, offer)
+  expects_you = villager.home == @promised and not @is_doubted()
+  if expects_you and offer.day == :eve and pence < 3 { return none }
   wanted = if villager.temper == :thrifty { min(12 - week, 4) } else { 0 }
   if pence >= wanted { pence } else { none }
 }

@@ -4,7 +4,7 @@ import ./market
 import ./news { News }
 import ./offers { Barber, Offer }
 import ./season { WeekReport }
-import ./villagers { Villager }
+import ./villagers { Outlook, Villager }
 
 // Why a villager with an ache went to nobody.
 table Excuse   | words: Str {
@@ -21,10 +21,10 @@ table rumor(clue: Clue) -> Str {
   :bills                  => "your bills gave you away"
 }
 
-fn excuse(villager: Villager, yours: Offer, weeks_left: Size) -> Excuse {
+fn excuse(villager: Villager, yours: Offer, outlook: Outlook) -> Excuse {
   if not villager.could_take(yours) { return :too_poor }
   if villager.gain(yours) < 0 { return :not_worth_it }
-  if villager.finds_worthwhile(yours, weeks_left) { :no_seat } else { :holding_out }
+  if villager.finds_worthwhile(yours, outlook) { :no_seat } else { :holding_out }
 }
 
 // `news` is from the start of the week.
@@ -59,7 +59,7 @@ fn town_lines(news: News, report: WeekReport, yours: Offer) -> List<Text> {
     if villager.home != yours.plan.town or not villager.is_aching() { continue }
     match report.eve.choices[at] else report.market.choices[at] {
       some(offer) => served_by.push(offer.barber)
-      none => excuses.push(excuse(villager, yours, news.weeks_left))
+      none => excuses.push(excuse(villager, yours, news.outlook(:market)))
     }
   }
 

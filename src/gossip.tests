@@ -7,7 +7,8 @@ import ./towns { Town }
 
 fn day(edit villagers: List<Villager>, take offers: List<Offer>) -> DayReport {
   morning = copy villagers
-  DayReport { choices: market.trade(edit villagers, offers, 9), offers, villagers: morning }
+  choices = market.trade(edit villagers, offers, Outlook { weeks_left: 9 })
+  DayReport { choices, offers, villagers: morning }
 }
 
 fn heard(take villagers: List<Villager>, market_offers: List<Offer>) -> List<Text> {

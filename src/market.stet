@@ -1,6 +1,6 @@
 // One day's trade. The villagers choose in turn, among the offers that still have a seat.
 import ./offers { Barber, Offer, Pence }
-import ./villagers { Villager, is_worth_it, worth }
+import ./villagers { Outlook, Villager, is_worth_it, worth }
 
 // The offer that each villager took, in the villagers' order, or none for one who waited.
 pub type Choices = List<Offer?>
@@ -56,15 +56,15 @@ pub fn sales(choices: [Offer?]) -> List<Offer> {
   taken
 }
 
-pub fn trade(edit villagers: List<Villager>, offers: [Offer], weeks_left: Size) -> Choices {
+pub fn trade(edit villagers: List<Villager>, offers: [Offer], outlook: Outlook) -> Choices {
   claim result.size == villagers.size == (old villagers).size
 
   // Each villager makes their own choice, among all the offers that had a seat at their turn.
   claim every at, villager in old villagers {
-    result[at] == villager.choose(with_a_seat(offers, result[..at]), weeks_left)
+    result[at] == villager.choose(with_a_seat(offers, result[..at]), outlook)
   }
 
-  claim all_chose_best(old villagers, offers, weeks_left, result)
+  claim all_chose_best(old villagers, offers, outlook, result)
 
   // A customer pays the posted price and loses the tooth. Nothing happens to one who waits.
   claim every at, villager in old villagers { is_outcome(villager, result[at], villagers[at]) }
@@ -75,7 +75,7 @@ pub fn trade(edit villagers: List<Villager>, offers: [Offer], weeks_left: Size) 
 
   var choices = List<Offer?>()
   for at in 0..villagers.size {
-    choice = villagers[at].choose(with_a_seat(offers, choices), weeks_left)
+    choice = villagers[at].choose(with_a_seat(offers, choices), outlook)
     if choice is some(offer) {
       villagers[at].purse -= offer.plan.price
       villagers[at].tooth = :pulled
@@ -96,16 +96,16 @@ pub spec fn chose_best(
   villager: Villager,
   offers: [Offer],
   earlier: [Offer?],
-  weeks_left: Int,
+  outlook: Outlook,
   choice: Offer?,
 ) -> Bool {
   match choice {
     none => every offer in offers {
-      not (has_seat(offer, earlier) and is_worth_it(villager, offer, weeks_left))
+      not (has_seat(offer, earlier) and is_worth_it(villager, offer, outlook))
     }
     some(chosen) => offers.has(chosen)
       and has_seat(chosen, earlier)
-      and is_worth_it(villager, chosen, weeks_left)
+      and is_worth_it(villager, chosen, outlook)
       and every other in offers {
         if has_seat(other, earlier) and other.plan.price <= villager.purse {
           worth(villager, other) <= worth(villager, chosen)
@@ -117,11 +117,11 @@ pub spec fn chose_best(
 pub spec fn all_chose_best(
   villagers: [Villager],
   offers: [Offer],
-  weeks_left: Int,
+  outlook: Outlook,
   choices: [Offer?],
 ) -> Bool {
   choices.size == villagers.size and every at, villager in villagers {
-    chose_best(villager, offers, choices[..at], weeks_left, choices[at])
+    chose_best(villager, offers, choices[..at], outlook, choices[at])
   }
 }
 

@@ -2,9 +2,9 @@
 // it has no prices and no takings in it.
 import ./bills { Bill }
 import ./forecast { Forecast, Ride }
-import ./offers { Barber, Pence, Standing }
+import ./offers { Barber, Day, Pence, Standing }
 import ./towns { Town }
-import ./villagers { Ache, Villager, pain }
+import ./villagers { Ache, Outlook, Villager, pain }
 
 // How many in one town have one kind of ache.
 pub data Sufferers { home: Town, ache: Ache, count: Size }
@@ -69,6 +69,14 @@ pub fn News.sorest_town(self) -> Town {
 pub fn News.believed_town(self) -> Town? {
   bill = try @your_bill
   if bill.is_believed { bill.town } else { none }
+}
+
+// Bills only make people wait on the eve. By market day, the player has come or not.
+pub fn News.outlook(self, day: Day) -> Outlook {
+  Outlook {
+    weeks_left: @weeks_left,
+    awaiting_you: if day == :eve { @believed_town() } else { none },
+  }
 }
 
 pub fn News.forecast(self) -> Forecast? {

@@ -112,7 +112,7 @@ fn expected_customers(news: News, group: Sufferers, offer: Offer) -> F64 {
   tooth = Tooth.rotting(group.ache.first_decay)
   willing = Temper.all.count(temper => {
     well_off = Villager { home: group.home, temper, purse: Wealth.rich.most, tooth }
-    well_off.finds_worthwhile(offer, news.weeks_left)
+    well_off.finds_worthwhile(offer, news.outlook(offer.day))
   })
 
   mean = news.mean_purse(group.home)

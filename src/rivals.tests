@@ -72,6 +72,18 @@ test "a believed bill draws the ambush, whatever the player's habits" {
   expect early_towns(News { ..news, your_bill: bill }) == [:fangfoss]
 }
 
+test "a rival who slips in on a bill allows for the 3d that its town holds out for" {
+  // In the last week the thrifty hold out for nothing, and the habit is as sure as a bill.
+  by_habit = News { ..after_staying(5, crowd(:acheford, 10, decay: 6, purse: 26)), weeks_left: 0 }
+  by_bill = News { ..by_habit, your_bill: Bill { town: :acheford, is_believed: true } }
+  price_on = Day.all.map(day => [by_habit, by_bill].map(news => {
+    Rival.widow.best_prospect(news, [:acheford], day, []).visit.plan.price
+  }))
+
+  expect price_on[Int(Day.eve)] == [19, 16]
+  expect price_on[Int(Day.market)] == [19, 19]
+}
+
 test "rivals pay no heed to a doubted bill" {
   news = after_staying(each(0, 5), crowd(:acheford, 10) + crowd(:fangfoss, 10))
   bill = Bill { town: each(Town.all), is_believed: false }

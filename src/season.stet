@@ -14,7 +14,7 @@ import ./offers {
 }
 import ./rivals
 import ./towns { Town }
-import ./villagers { Ache, Villager, is_week_older, populate }
+import ./villagers { Ache, Outlook, Villager, is_week_older, populate }
 
 pub const weeks_in_season = 12
 
@@ -53,8 +53,8 @@ spec fn may_become(before: Villager, after: Villager) -> Bool {
 pub data DayReport { offers: List<Offer>, villagers: List<Villager>, choices: Choices }
 pub data WeekReport { eve: DayReport, market: DayReport }
 
-spec fn is_fair(day: DayReport, weeks_left: Int) -> Bool {
-  all_chose_best(day.villagers, day.offers, weeks_left, day.choices)
+spec fn is_fair(day: DayReport, outlook: Outlook) -> Bool {
+  all_chose_best(day.villagers, day.offers, outlook, day.choices)
 }
 
 pub fn Season.new(seed: Int) -> Season {
@@ -204,9 +204,12 @@ pub fn Season.play_week(edit self, plan: Plan, next_town: Town? = none) -> WeekR
     offer.day == :eve and offer.plan.town == (old self).news().forecast()?.town
   }
 
-  // On both days, each villager takes the best of all that day's offers, or waits.
+  // On both days, each villager takes the best of all that day's offers, or waits. A bill only
+  // makes its town hold out if it's believed, and only on the eve.
   claim @weeks_played == old @weeks_played + 1
-  claim is_fair(result.eve, 12 - @weeks_played) and is_fair(result.market, 12 - @weeks_played)
+  spec believed = if old @your_bill is some(bill) and bill.is_believed { bill.town } else { none }
+  claim is_fair(result.eve, Outlook { weeks_left: 12 - @weeks_played, awaiting_you: believed })
+  claim is_fair(result.market, Outlook { weeks_left: 12 - @weeks_played, awaiting_you: none })
 
   // The report is what happened: each day begins where the last ended, and only a choice changes a
   // purse or pulls a tooth.
@@ -248,6 +251,7 @@ pub fn Season.play_week(edit self, plan: Plan, next_town: Town? = none) -> WeekR
       },
     ]
 
+  news = @news()
   theirs = @rival_offers()
   proof days_divide(theirs)
   var your_offer = Visit { barber: :you, plan, day: :market }.offer(@standing(:you))
@@ -256,10 +260,9 @@ pub fn Season.play_week(edit self, plan: Plan, next_town: Town? = none) -> WeekR
     @is_word_good = bill.is_kept_by(plan)
   }
 
-  ride = Ride { from: @standing(:you).town, to: plan.town, sorest: @news().sorest_town() }
-  weeks_left = @weeks_left()
-  eve = @work(on_day(theirs, :eve), weeks_left)
-  market = @work([your_offer] + on_day(theirs, :market), weeks_left)
+  ride = Ride { from: @standing(:you).town, to: plan.town, sorest: news.sorest_town() }
+  eve = @work(on_day(theirs, :eve), news.outlook(:eve))
+  market = @work([your_offer] + on_day(theirs, :market), news.outlook(:market))
   proof each_works_once(eve.offers, market.offers)
   for edit villager in @villagers { villager.rot(1) }
   @your_rides.push(ride)
@@ -268,9 +271,9 @@ pub fn Season.play_week(edit self, plan: Plan, next_town: Town? = none) -> WeekR
   WeekReport { eve, market }
 }
 
-fn Season.work(edit self, take offers: List<Offer>, weeks_left: Size) -> DayReport {
+fn Season.work(edit self, take offers: List<Offer>, outlook: Outlook) -> DayReport {
   claim result.offers == old offers and result.villagers == old @villagers
-  claim is_fair(result, weeks_left)
+  claim is_fair(result, outlook)
   claim every at, villager in old @villagers {
     is_outcome(villager, result.choices[at], @villagers[at])
   }
@@ -296,7 +299,7 @@ fn Season.work(edit self, take offers: List<Offer>, weeks_left: Size) -> DayRepo
   }
 
   villagers = copy @villagers
-  choices = market.trade(edit @villagers, offers, weeks_left)
+  choices = market.trade(edit @villagers, offers, outlook)
   @sales.append(market.sales(choices))
   proof customers_are_the_barbers(offers, choices)
   for at, offer in offers {

@@ -31,6 +31,13 @@ pub table dread(temper: Temper, style: Style) -> Pence {
 }
 
 pub const most_patience = 4
+pub const patience_for_bills = 3
+
+// What the villagers have to look forward to, if they wait today.
+pub data Outlook {
+  weeks_left: Size,
+  awaiting_you: Town? = none,  // The town that expects the player tomorrow.
+}
 
 pub data Villager { home: Town, temper: Temper, purse: Purse, tooth: Tooth }
 
@@ -68,11 +75,12 @@ pub spec fn worth(villager: Villager, offer: Offer) -> Int {
   pain(villager.tooth) + offer.reputation / 10 - walk - fear - offer.plan.price
 }
 
-pub spec fn is_worth_it(villager: Villager, offer: Offer, weeks_left: Int) -> Bool {
-  wanted = if villager.temper == :thrifty { min(weeks_left, 4) } else { 0 }
+pub spec fn is_worth_it(villager: Villager, offer: Offer, outlook: Outlook) -> Bool {
+  wanted = if villager.temper == :thrifty { min(outlook.weeks_left, 4) } else { 0 }
   pain(villager.tooth) > 0
     and offer.plan.price <= villager.purse
     and worth(villager, offer) >= wanted
+    and (villager.home != outlook.awaiting_you or worth(villager, offer) >= 3)
 }
 
 pub fn Villager.is_aching(self) -> Bool {
@@ -97,24 +105,25 @@ pub fn Villager.gain(self, offer: Offer) -> Int {
   ache.relief + trust(offer.reputation) - walk - dread(@temper, offer.plan.style) - offer.plan.price
 }
 
-// Returns what the villager expects to gain by waiting for a cheaper visitor. Only the thrifty
-// expect anything, and they expect less as the season runs out.
-pub fn Villager.hope(self, weeks_left: Size) -> Pence {
-  if @temper == :thrifty { min(weeks_left, most_patience) } else { 0 }
+// Returns what the villager expects to gain by waiting. The thrifty hope for a cheaper visitor,
+// though less as the season runs out, and a town that expects the player hopes for them.
+pub fn Villager.hope(self, outlook: Outlook) -> Pence {
+  thrift = if @temper == :thrifty { min(outlook.weeks_left, most_patience) } else { 0 }
+  if @home == outlook.awaiting_you { max(thrift, patience_for_bills) } else { thrift }
 }
 
-pub fn Villager.finds_worthwhile(self, offer: Offer, weeks_left: Size) -> Bool {
-  claim result == is_worth_it(self, offer, weeks_left)
+pub fn Villager.finds_worthwhile(self, offer: Offer, outlook: Outlook) -> Bool {
+  claim result == is_worth_it(self, offer, outlook)
 
-  @could_take(offer) and @gain(offer) >= @hope(weeks_left)
+  @could_take(offer) and @gain(offer) >= @hope(outlook)
 }
 
 // Returns the offer that the villager takes, or none if they wait. The first of equals wins.
-pub fn Villager.choose(self, offers: [Offer], weeks_left: Size) -> Offer? {
+pub fn Villager.choose(self, offers: [Offer], outlook: Outlook) -> Offer? {
   // They wait only if no offer is worth it, and otherwise no offer beats the one that they take.
-  claim (result is none) == offers.all(offer => not @finds_worthwhile(offer, weeks_left))
+  claim (result is none) == offers.all(offer => not @finds_worthwhile(offer, outlook))
   claim if result is some(chosen) {
-    offers.has(chosen) and @finds_worthwhile(chosen, weeks_left) and every other in offers {
+    offers.has(chosen) and @finds_worthwhile(chosen, outlook) and every other in offers {
       if @could_take(other) { @gain(other) <= @gain(chosen) }
     }
   }
@@ -126,7 +135,7 @@ pub fn Villager.choose(self, offers: [Offer], weeks_left: Size) -> Offer? {
   // pay.
   claim if result is some(chosen) { pain(@tooth) > 0 and chosen.plan.price <= pain(@tooth) + 6 }
 
-  offers.filter(offer => @finds_worthwhile(offer, weeks_left)).max_by(offer => @gain(offer))
+  offers.filter(offer => @finds_worthwhile(offer, outlook)).max_by(offer => @gain(offer))
 }
 
 // Nobody pays more than they need to: of two offers that differ only in price, the dearer is never
@@ -136,14 +145,14 @@ pub proof fn the_dearer_twin_is_never_taken(
   offers: [Offer],
   cheap: Offer,
   dear: Offer,
-  weeks_left: Size,
+  outlook: Outlook,
 ) {
   require offers.has(cheap), dear.plan.price > cheap.plan.price
   require dear.plan.town == cheap.plan.town, dear.plan.style == cheap.plan.style
   require dear.day == cheap.day, dear.reputation == cheap.reputation
   require dear.is_as_promised == cheap.is_as_promised
 
-  claim villager.choose(offers, weeks_left) != dear
+  claim villager.choose(offers, outlook) != dear
 }
 
 pub spec fn is_week_older(before: Villager, after: Villager) -> Bool {

@@ -1,7 +1,7 @@
 import ./samples { offer, throbbing }
 
 fn chosen_barber(villager: Villager, offers: [Offer], weeks_left: Size = 9) -> Text {
-  if villager.choose(offers, weeks_left) is some(chosen) { chosen.barber.name } else { "nobody" }
+  villager.choose(offers, Outlook { weeks_left })?.barber.name else "nobody"
 }
 
 test "an ache worsens every three weeks, until the tooth is pulled" {
@@ -65,6 +65,19 @@ test "the thrifty wait for a bargain, until the season runs out" {
   expect chosen_barber(thrifty, [offer(:you, 8)]) == "nobody"
   expect chosen_barber(thrifty, [offer(:you, 8)], weeks_left: 3) == "you"
   expect chosen_barber(thrifty, [offer(:you, 11)], weeks_left: 0) == "you"
+}
+
+test "a town that expects you holds out for 3d, or for more if thrift already does" {
+  (home, temper, weeks_left, most) = each(
+    (Town.acheford, Temper.steady, 9, 8),
+    (Town.acheford, Temper.thrifty, 9, 7),
+    (Town.acheford, Temper.thrifty, 1, 8),
+    (Town.bridgework, Temper.steady, 9, 3),  // A neighbor just pays for the walk.
+  )
+  villager = Villager { ..throbbing, home, temper }
+  outlook = Outlook { weeks_left, awaiting_you: :acheford }
+  expect villager.finds_worthwhile(Offer { ..offer(:fox, most), day: :eve }, outlook)
+  expect not villager.finds_worthwhile(Offer { ..offer(:fox, most + 1), day: :eve }, outlook)
 }
 
 test "not even a free pull tempts someone with no ache" {
