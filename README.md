@@ -25,6 +25,18 @@ do, `look` shows the towns again, and `quit` closes the season early. In season 
        5 thought the ache the lesser evil
     1 walked in from elsewhere to see you.
 
+## Bills
+Add `then` and a town to a plan to announce where you'll be: `f 10 g then c` works Fangfoss this
+week, and promises Crownhill for the next. Bills cost nothing, and you can post one in any week but
+the last. A bill is believed unless your previous one was broken, so keeping one clears your name.
+In the promised week:
+- **If it's believed,** rivals expect you there, and one may slip in on the eve. But those who live
+  there take an offer on the eve only if it leaves them at least 3d to spare. Both hold even if
+  you're bluffing. If it's doubted, nobody waits, and rivals go by your habits.
+- **If you work there,** believed or doubted, the walk to your chair costs 2d a leg in place of 4d.
+- **If you work anywhere else,** you lose 5 points of reputation, stopping at 0, before any customer
+  weighs your offer.
+
 ## What's proved
 These hold for any week of any season, whatever you plan.
 - A pulled tooth never aches again, and its owner never pays again.

@@ -1,6 +1,9 @@
 // The rules, for the player. The numbers come from the tables that the game plays by.
-import ./offers { Day, Style, best_reputation, points_per_penny, seats_after }
-import ./villagers { Ache, dread, most_patience }
+import ./bills { cost_of_breaking }
+import ./offers {
+  Day, Style, best_reputation, pence_per_promised_leg, points_per_penny, seats_after,
+}
+import ./villagers { Ache, dread, most_patience, patience_for_bills }
 
 pub fn text() -> Text {
   twinge = Ache.twinge.relief
@@ -30,5 +33,14 @@ pub fn text() -> Text {
     Your rivals never see your prices, but they watch your route. If you keep to a
     stride, repeat a circuit or always chase the worst aches, one may slip in on the
     eve of market day. Few walk to town for that: it costs them {Day.eve.pence_per_leg}d a leg.
+
+    Add "then" and a town to a plan, as in "f 10 g then c", to post bills there for
+    next week. They cost nothing, and are believed unless you broke your last bill.
+      believed   Rivals expect you there, and one may slip in. But on the eve, those
+                 who live there hold out for at least {patience_for_bills}d to spare.
+      doubted    Nobody waits for you, and rivals go by your route.
+    Believed or doubted, a bill is then kept or broken:
+      kept       You work there, and the walk to your chair costs just {pence_per_promised_leg}d a leg.
+      broken     You work elsewhere, and lose {cost_of_breaking} points of repute before you begin.
     """
 }

@@ -1,4 +1,4 @@
-// The claims in villagers.stet and offers.stet spell out these same numbers.
+// The claims in villagers.stet, offers.stet and bills.stet spell out these same numbers.
 test "help gives the sums that the game is proved to use" {
   expect text() == """
 
@@ -24,5 +24,14 @@ test "help gives the sums that the game is proved to use" {
     Your rivals never see your prices, but they watch your route. If you keep to a
     stride, repeat a circuit or always chase the worst aches, one may slip in on the
     eve of market day. Few walk to town for that: it costs them 8d a leg.
+
+    Add "then" and a town to a plan, as in "f 10 g then c", to post bills there for
+    next week. They cost nothing, and are believed unless you broke your last bill.
+      believed   Rivals expect you there, and one may slip in. But on the eve, those
+                 who live there hold out for at least 3d to spare.
+      doubted    Nobody waits for you, and rivals go by your route.
+    Believed or doubted, a bill is then kept or broken:
+      kept       You work there, and the walk to your chair costs just 2d a leg.
+      broken     You work elsewhere, and lose 5 points of repute before you begin.
     """
 }
