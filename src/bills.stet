@@ -1,5 +1,5 @@
 // The bills that the player posts, to promise a town for the next week.
-import ./offers { Offer, Plan }
+import ./offers { Offer, Plan, Standing }
 import ./towns { Town }
 
 pub const cost_of_breaking = 5  // This is in points of reputation.
@@ -8,6 +8,12 @@ pub const cost_of_breaking = 5  // This is in points of reputation.
 pub data Bill { town: Town, is_believed: Bool }
 
 pub fn Bill.is_kept_by(self, plan: Plan) -> Bool { plan.town == @town }
+
+// Returns where the player stands as they begin work in a town, for claims to use.
+pub spec fn standing_to_work(standing: Standing, bill: Bill?, town: Town) -> Standing {
+  if bill is none or bill?.town == town { return standing }
+  Standing { ..standing, reputation: max(standing.reputation - 5, 0) }
+}
 
 // Returns the player's offer as the villagers find it, once the bill has been kept or broken.
 pub fn Bill.settle(self, offer: Offer) -> Offer {

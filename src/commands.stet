@@ -34,6 +34,7 @@ pub fn Mistake.advice(self) -> Text {
 // `weeks_left` is how many weeks will follow this one.
 pub fn parse(line: Str, weeks_left: Size) -> Command {
   claim never panics
+  claim if succeeds and result is :play(turn) { turn.bill is none or weeks_left > 0 }
 
   lower = line.lower_ascii().replace(",", " ")
   match lower.trim() {

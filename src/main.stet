@@ -38,6 +38,9 @@ fn ask_for_plan(edit input: io.Reader, board: Str, weeks_left: Size) -> Turn? {
     io.Reader.read_line.calls.size == commands.parse.calls.size
   }
 
+  // A bill is only taken if there's a week for it to name.
+  claim if succeeds and result is some(turn) { turn.bill is none or weeks_left > 0 }
+
   Console.print(board)
   loop {
     Console.print(screens.prompt)
@@ -65,6 +68,9 @@ fn play(seed: Int) {
   claim before Season.play_week(_, _, _) {
     Season.play_week.calls.size + 1 == ask_for_plan.calls.size
   }
+
+  // No bill is posted in the last week.
+  claim before Season.play_week(current, _, bill) { bill is none or current.weeks_played < 11 }
 
   // The season is never begun again or wound back, which would undo its pulls and its takings.
   claim before Season.play_week(current, _, _) {

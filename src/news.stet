@@ -80,6 +80,12 @@ pub fn News.outlook(self, day: Day) -> Outlook {
 }
 
 pub fn News.forecast(self) -> Forecast? {
+  claim if @your_bill is some(bill) and bill.is_believed {
+    result == Forecast { town: bill.town, clue: :bills, confidence: 6 }
+  } else {
+    result == forecast.next_town(@your_rides, @sorest_town())
+  }
+
   if @believed_town() is some(town) { return forecast.from_bills(town) }
   forecast.next_town(@your_rides, @sorest_town())
 }

@@ -82,7 +82,7 @@ pub spec fn is_left_by(offer: Offer, teeth: Int, standing: Standing) -> Bool {
 
 pub fn Visit.offer(self, standing: Standing) -> Offer {
   claim result.barber == @barber and result.plan == @plan and result.day == @day
-  claim is_made_from(standing, result)
+  claim is_made_from(standing, result) and not result.is_as_promised
 
   seats = seats_after(standing.town.legs_to(@plan.town), @plan.style)
   Offer { barber: @barber, plan: @plan, day: @day, reputation: standing.reputation, seats }

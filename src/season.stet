@@ -2,7 +2,7 @@
 part proofs/season
 
 import random
-import ./bills { Bill }
+import ./bills { Bill, standing_to_work }
 import ./forecast { Ride }
 import ./market {
   Choices, all_chose_best, fees_booked, is_outcome, paid_to, pulled_by, teeth_booked,
@@ -60,6 +60,7 @@ spec fn is_fair(day: DayReport, outlook: Outlook) -> Bool {
 pub fn Season.new(seed: Int) -> Season {
   // Nobody has takings until a villager has paid them.
   claim result.weeks_played == 0 and result.sales.is_empty()
+  claim result.your_bill is none and result.is_word_good
 
   var rng = random.new(seed)
   Season.among(populate(edit rng))
@@ -67,6 +68,7 @@ pub fn Season.new(seed: Int) -> Season {
 
 pub fn Season.among(take villagers: List<Villager>) -> Season {
   claim result.weeks_played == 0 and result.sales.is_empty()
+  claim result.your_bill is none and result.is_word_good
 
   Season {
     weeks_played: 0,
@@ -164,6 +166,7 @@ fn Season.rival_offers(self) -> List<Offer> {
   }
 
   claim every offer in result { is_made_from(@standing(offer.barber), offer) }
+  claim every offer in result { not offer.is_as_promised }
 
   rivals.visits(@news()).map(visit => visit.offer(@standing(visit.barber)))
 }
@@ -187,6 +190,20 @@ fn on_day(offers: [Offer], day: Day) -> List<Offer> { offers.filter(offer => off
 pub fn Season.play_week(edit self, plan: Plan, next_town: Town? = none) -> WeekReport {
   require not @is_over()
   require next_town is none or @weeks_left() > 0
+  claim @weeks_played == old @weeks_played + 1
+
+  // The bill names just the next week, and is believed unless the latest one was broken.
+  claim @your_bill?.town == next_town
+  claim if @your_bill is some(bill) { bill.is_believed == @is_word_good }
+
+  report = @work_week(plan)
+  @your_bill = next_town.map(town => Bill { town, is_believed: @is_word_good })
+  report
+}
+
+// Plays all of the week but the posting, so that next week's bill can have no part in it.
+fn Season.work_week(edit self, plan: Plan) -> WeekReport {
+  require not @is_over()
 
   // Yours is the first offer on market day, and all the others were settled beforehand.
   claim result.market.offers.first() is some(yours) and yours.barber == :you and yours.plan == plan
@@ -233,13 +250,28 @@ pub fn Season.play_week(edit self, plan: Plan, next_town: Town? = none) -> WeekR
         == teeth_booked(barber, old @sales) + pulled_by(barber, choices)
   }
 
-  // No barber pulls more teeth than the day has time for, and their work alone moves their name.
+  // No barber pulls more teeth than the day has time for. Only their work moves their name, or a
+  // bill that you break.
   claim every offer in result.eve.offers + result.market.offers {
     teeth = pulled_by(offer.barber, choices)
-    is_made_from((old self).standing(offer.barber), offer)
+    bill = if offer.barber == :you { old @your_bill } else { none }
+    is_made_from(standing_to_work((old self).standing(offer.barber), bill, offer.plan.town), offer)
       and teeth <= offer.seats
       and is_left_by(offer, teeth, @standing(offer.barber))
   }
+
+  // The walk is cheaper only to your chair, and just when you work where you promised.
+  spec is_kept = (old @your_bill)?.town == plan.town
+  claim every offer in result.eve.offers + result.market.offers {
+    offer.is_as_promised == (offer.barber == :you and is_kept)
+  }
+
+  // This week's bill is kept or broken, and then it's gone.
+  claim @your_bill is none
+  claim @is_word_good == if old @your_bill is none { old @is_word_good } else { is_kept }
+
+  // A believed bill never draws an ambush to any other town.
+  claim every offer in result.eve.offers { believed is none or offer.plan.town == believed }
 
   // All that's remembered of your route is where you rode, and where the aches were worst.
   claim @your_rides
@@ -255,7 +287,7 @@ pub fn Season.play_week(edit self, plan: Plan, next_town: Town? = none) -> WeekR
   theirs = @rival_offers()
   proof days_divide(theirs)
   var your_offer = Visit { barber: :you, plan, day: :market }.offer(@standing(:you))
-  if @your_bill is some(bill) {
+  if @your_bill.take() is some(bill) {
     your_offer = bill.settle(your_offer)
     @is_word_good = bill.is_kept_by(plan)
   }
@@ -266,7 +298,6 @@ pub fn Season.play_week(edit self, plan: Plan, next_town: Town? = none) -> WeekR
   proof each_works_once(eve.offers, market.offers)
   for edit villager in @villagers { villager.rot(1) }
   @your_rides.push(ride)
-  @your_bill = next_town.map(town => Bill { town, is_believed: @is_word_good })
   @weeks_played += 1
   WeekReport { eve, market }
 }
@@ -321,15 +352,29 @@ fn Season.work(edit self, take offers: List<Offer>, outlook: Outlook) -> DayRepo
   DayReport { offers, villagers, choices }
 }
 
-// Whatever you plan, your rivals make the same offers that week.
-pub fn rivals_ignore_your_plan(season: Season, one: Plan, another: Plan) -> Bool {
+// Whatever you plan, your rivals make the same offers that week. So they can't tell whether you're
+// about to keep your word.
+pub fn rivals_ignore_your_plan(season: Season, one: Plan, another: Plan, next_town: Town?) -> Bool {
   require not season.is_over()
   claim result
 
   var first = copy season, second = copy season
-  this = first.play_week(one)
+  this = first.play_week(one, next_town)
   that = second.play_week(another)
   this.eve.offers == that.eve.offers and this.market.offers[1..] == that.market.offers[1..]
+}
+
+// A week is just what `work_week` makes it, whatever you post, and posting leaves nothing behind
+// but the bill.
+pub fn posting_changes_nothing(season: Season, plan: Plan, next_town: Town?) -> Bool {
+  require not season.is_over()
+  claim result
+
+  var billed = copy season, silent = copy season
+  this = billed.play_week(plan, next_town)
+  that = silent.work_week(plan)
+  billed.your_bill = none
+  this == that and billed == silent
 }
 
 // Rivals can't tell two seasons apart unless the board or your route does, so they never learn an
