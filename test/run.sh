@@ -18,6 +18,11 @@ grep -Eq '^You +0 +20 +0d$' out
 "$PROGRAM" --seed 7 < noisy > out
 [ "$(tail -n 7 out)" = "$(tail -n 7 first)" ]
 
+# Nor does a line of a million bills.
+{ yes 'then c' | head -n 1000000 | tr '\n' ' '; echo; cat plans; } | "$PROGRAM" --seed 7 > out
+grep -q '^Your plan has room for only one bill.$' out
+[ "$(tail -n 7 out)" = "$(tail -n 7 first)" ]
+
 # A season without bills plays as it always has. This sum is of 100 seasons from before there were
 # bills, each from its first board on.
 for seed in $(seq 1 25); do
