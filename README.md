@@ -45,31 +45,44 @@ These hold for any week of any season, whatever you plan.
 - Each day, a villager takes the best of all that day's offers that still have a seat and that they
   can pay for, and waits only if none is worth it. What an offer is worth is the sum that `help`
   gives. Which of two equally good offers they take is only tested.
-- Whatever town, price and style you choose, your rivals make the same offers that week.
+- Whatever town, price and style you choose, your rivals make the same offers that week. So they
+  can't tell whether you're about to keep your word.
 - Rivals are never shown your earlier prices. Their offers depend only on the week, the counts of
-  aches, the mean purses of those who still ache, each barber's town and reputation, and your route
-  (with the town that ached most at each ride). A price still affects who is left aching.
-- At most one rival slips in each week, and only in the town that's forecast. How the forecast is
-  made is only tested.
+  aches, the mean purses of those who still ache, each barber's town and reputation, your route
+  (with the town that ached most at each ride), and the town that your bills promise and whether
+  they're believed. A price still affects who is left aching.
+- At most one rival slips in each week, and only in the town that's forecast. A believed bill is the
+  forecast, with the highest confidence, and otherwise it goes by your habits. How it's made from
+  those is only tested.
+- Posting a bill changes nothing in that week, and none is posted in the last. It binds just the
+  next week, when it's kept or broken once, and it's believed unless your previous bill was broken.
+- The walk costs 2d a leg just when you keep a bill, and only to your chair. A bill makes only its
+  own town hold out for 3d, only on the eve, and only if it's believed.
 - The barbers' takings start at nothing and add up to just what the villagers have spent, and each
   fee and tooth is credited to the barber whom the villager chose. A season is never begun again or
   wound back.
 - Each barber works on just one day a week, and pulls no more teeth than their ride and style leave
-  time for. Their reputation moves by a point for each tooth, between 0 and 60.
+  time for. Their reputation moves by a point for each tooth, between 0 and 60. All else that
+  moves it is a broken bill, which costs you 5 points, stopping at 0, before you begin work.
 - The closing ranking runs from the highest takings to the lowest, and the verdict names a sole
   winner just when they've taken more than each of the others. Putting these on the screen is only
   tested.
 - A line that's refused never costs a week or closes the season, and no line crashes the parser.
   Every line that's read reaches the parser, and the game only ends in an error if the input can't
-  be read. Each week is played once, on the plan that was just read. How the parser takes a line,
-  and so which are refused, is only tested.
+  be read. Each week is played once, on the plan and bill that were just read. How the parser takes
+  a line, and so which are refused, is only tested.
 
 ## What's only tested
-- Whole seasons, with generated seeds and plans, agree with a separate model of the rules in every
-  choice, purse, tooth, reputation and total. So do each week's board, results, closing table and
-  account of your town (src/audit.tests). The model takes the rivals' plans as given.
+- Whole seasons, with generated seeds, plans and bills, agree with a separate model of the rules in
+  every choice, purse, tooth, reputation and total. So do each week's board, results, closing table,
+  news of your bill and account of your town (src/audit.tests). The model takes the rivals' plans as
+  given.
 - The screens' layout, the help and the news of an ambush, by examples. Generated sessions of plans
-  and mistakes get the right screens in the right order (src/main.tests).
+  and mistakes get the right screens in the right order (src/main.tests), and the sessions in
+  src/sessions/ are matched in full.
+- That rivals allow for the 3d when they price, and pay no heed to a doubted bill
+  (src/rivals.tests).
+- That 100 seasons without bills play just as they did before there were any (test/run.sh).
 - The villagers that a season starts with, and that a seed repeats it.
 - The rivals' forecasts and prices, and the game's balance: a predictable player seldom wins, and
   one who dodges the forecast usually does (src/balance.tests). Any circuit of up to four weeks is
