@@ -95,8 +95,9 @@ pub fn Villager.could_take(self, offer: Offer) -> Bool {
   @is_aching() and offer.plan.price <= @purse
 }
 
-// Returns what the villager would gain by the offer, in pence.
-pub fn Villager.gain(self, offer: Offer) -> Int {
+// Returns what the villager would gain by the offer, in pence. This is inline since the rivals call
+// it for every plan that they weigh.
+pub inline fn Villager.gain(self, offer: Offer) -> Int {
   require @could_take(offer)
   claim result == worth(self, offer)
 
