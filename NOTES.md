@@ -1,7 +1,9 @@
 # Notes
 
 ## Open questions about the spec
-None.
+- What of a customer who can pay for the pull, but not for a bottle as well? The tonic's ticket says
+  that each customer buys one, but rule 2 outranks it. So they have the tooth out and buy no bottle.
+  Turning them away would also keep rule 2, but the ticket has villagers weigh just the pull.
 
 ## Rules that must always hold
 1. A pulled tooth never aches again, and nobody pays to have it pulled twice.
@@ -16,10 +18,16 @@ None.
    it, and when that next week is played it's either kept or broken, once.
 9. Rivals learn only the town from a bill. They never learn my price, or whether I'm about to keep
    my word.
-10. A season in which I post no bills plays exactly as it did before there were bills.
+10. A season in which I post no bills and sell no tonic plays exactly as it did before there were
+    bills.
+11. Bottles are sold only to my own customers, at most one each, and only in a week whose plan says
+    `tonic`. Rivals never sell it.
+12. Rivals make the same offers that week, whether or not I sell tonic.
+13. A season in which no plan says `tonic` plays exactly as it did before there was a tonic.
 
 ## Other rules that a player would notice
-- The game's `help` gives the numbers for aches, walks, styles, thrift, reputation and bills.
+- The game's `help` gives the numbers for aches, walks, styles, thrift, reputation, bills and the
+  tonic.
 - The best offer is that of the day, and not of the week. An offer whose seats are all taken is no
   longer an offer.
 - The player can't work on the eve.
@@ -57,5 +65,11 @@ None.
 - Working in the promised town keeps a bill, believed or doubted, and the walk to the player's chair
   is then 2d a leg. Working anywhere else breaks it. The week's news begins by saying which.
   Closing the season early breaks no bill.
+- The tonic is `tonic`, in full, anywhere in a plan but between `then` and its town. A plan with a
+  second one is refused.
+- In a week with the tonic, the week's table shows the seats that the patter left, while the board
+  always shows them without it. The patter takes its two hours even if nobody buys.
+- Bottles count in `Took`, `In all` and the closing takings, but not in `Offer`. In a week with the
+  tonic, the news ends with how many were sold and for how much, or that none was.
 - An empty line shows the towns again. The end of the input closes the season, as `quit` does.
 - Barbers with equal takings share the win.
