@@ -32,3 +32,13 @@ for seed in $(seq 1 25); do
   done
 done > unbilled
 [ "$(cksum < unbilled)" = "1065359461 1338259" ]
+
+# So does a season with bills but no tonic. This sum is of 100 seasons from before there was a tonic,
+# with bills that are kept, broken and doubted.
+for seed in $(seq 1 25); do
+  for lap in 'f 10 g then f' 'a 8 g then b,b 3 q then c,c 12 g then a' \
+    'f 9 g then c,a 4 q then e,e 2 g' 'c 7 q then d,b 5 g,e 3 q then b,b 8 g'; do
+    { yes "$lap" | tr , '\n' | head -n 12; echo 'd 5 q'; } | "$PROGRAM" --seed "$seed"
+  done
+done > billed
+[ "$(cksum < billed)" = "1048765228 1488496" ]
