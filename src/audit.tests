@@ -81,7 +81,7 @@ fn Model.check_day(edit self, day: DayReport, week: Int) {
       }
     }
 
-    expect day.choices[turn] == best.map(at => day.offers[at])
+    expect day.choices[turn]?.offer == best.map(at => day.offers[at])
     if best is some(at) {
       seats[at] -= 1
       @pull(turn, day.offers[at])
@@ -209,7 +209,7 @@ fn Model.town_talk(self, report: WeekReport, week: Int) -> List<Text> {
   yours = report.market.offers[0]
   var counts = [0; 8], walkers = 0
   for at, villager in @villagers {
-    taken = report.eve.choices[at] else report.market.choices[at]
+    taken = report.eve.choices[at]?.offer else report.market.choices[at]?.offer
     if villager.home != yours.plan.town {
       if taken == yours { walkers += 1 }
     } else if relief(villager) > 0 {

@@ -58,7 +58,7 @@ fn town_lines(news: News, report: WeekReport, yours: Offer) -> List<Text> {
   for at, villager in report.eve.villagers {
     if villager.home != yours.plan.town or not villager.is_aching() { continue }
     match report.eve.choices[at] else report.market.choices[at] {
-      some(offer) => served_by.push(offer.barber)
+      some(sale) => served_by.push(sale.offer.barber)
       none => excuses.push(excuse(villager, yours, news.outlook(:market)))
     }
   }

@@ -2,55 +2,58 @@
 import ./offers { Barber, Offer, Pence }
 import ./villagers { Outlook, Villager, is_worth_it, worth }
 
-// The offer that each villager took, in the villagers' order, or none for one who waited.
-pub type Choices = List<Offer?>
+// What one customer bought.
+pub data Sale { offer: Offer }
 
-pub fn customers(choices: [Offer?], offer: Offer) -> Size {
-  choices.count(choice => choice == offer)
+// What each villager bought, in the villagers' order, or none for one who waited.
+pub type Choices = List<Sale?>
+
+pub fn customers(choices: [Sale?], offer: Offer) -> Size {
+  choices.count(choice => choice?.offer == offer)
 }
 
-pub fn with_a_seat(offers: [Offer], earlier: [Offer?]) -> List<Offer> {
+pub fn with_a_seat(offers: [Offer], earlier: [Sale?]) -> List<Offer> {
   claim every offer: Offer {
     result.has(offer)
-      == (offers.has(offer) and earlier.count(taken => taken == offer) < offer.seats)
+      == (offers.has(offer) and earlier.count(taken => taken?.offer == offer) < offer.seats)
   }
 
   offers.filter(offer => customers(earlier, offer) < offer.seats)
 }
 
-pub spec fn fee(choice: Offer?) -> Int {
-  if choice is some(offer) { offer.plan.price } else { 0 }
+pub spec fn fee(choice: Sale?) -> Int {
+  if choice is some(sale) { sale.offer.plan.price } else { 0 }
 }
 
 // A barber's part in a day's choices, and in the book of sales.
-pub spec fn paid_to(barber: Barber, choices: [Offer?]) -> Int {
-  choices.sum(choice => if choice?.barber == barber { fee(choice) } else { 0 })
+pub spec fn paid_to(barber: Barber, choices: [Sale?]) -> Int {
+  choices.sum(choice => if choice?.offer.barber == barber { fee(choice) } else { 0 })
 }
 
-pub spec fn pulled_by(barber: Barber, choices: [Offer?]) -> Int {
-  choices.count(choice => choice?.barber == barber)
+pub spec fn pulled_by(barber: Barber, choices: [Sale?]) -> Int {
+  choices.count(choice => choice?.offer.barber == barber)
 }
 
-pub spec fn fees_booked(barber: Barber, book: [Offer]) -> Int {
-  book.sum(sale => if sale.barber == barber { sale.plan.price } else { 0 })
+pub spec fn fees_booked(barber: Barber, book: [Sale]) -> Int {
+  book.sum(sale => if sale.offer.barber == barber { fee(sale) } else { 0 })
 }
 
-pub spec fn teeth_booked(barber: Barber, book: [Offer]) -> Int {
-  book.count(sale => sale.barber == barber)
+pub spec fn teeth_booked(barber: Barber, book: [Sale]) -> Int {
+  book.count(sale => sale.offer.barber == barber)
 }
 
-pub fn sales(choices: [Offer?]) -> List<Offer> {
-  claim result.sum(sale => sale.plan.price) == choices.sum(choice => fee(choice))
+pub fn sales(choices: [Sale?]) -> List<Sale> {
+  claim result.sum(sale => fee(sale)) == choices.sum(choice => fee(choice))
   claim every offer: Offer {
-    result.count(sale => sale == offer) == choices.count(choice => choice == offer)
+    result.count(sale => sale.offer == offer) == choices.count(choice => choice?.offer == offer)
   }
 
   claim every barber: Barber { fees_booked(barber, result) == paid_to(barber, choices) }
   claim every barber: Barber { teeth_booked(barber, result) == pulled_by(barber, choices) }
 
-  var taken = List<Offer>()
+  var taken = List<Sale>()
   for choice in choices {
-    if choice is some(offer) { taken.push(offer) }
+    if choice is some(sale) { taken.push(sale) }
   }
 
   taken
@@ -61,7 +64,7 @@ pub fn trade(edit villagers: List<Villager>, offers: [Offer], outlook: Outlook) 
 
   // Each villager makes their own choice, among all the offers that had a seat at their turn.
   claim every at, villager in old villagers {
-    result[at] == villager.choose(with_a_seat(offers, result[..at]), outlook)
+    result[at]?.offer == villager.choose(with_a_seat(offers, result[..at]), outlook)
   }
 
   claim all_chose_best(old villagers, offers, outlook, result)
@@ -71,31 +74,34 @@ pub fn trade(edit villagers: List<Villager>, offers: [Offer], outlook: Outlook) 
   claim villagers.sum(each => each.purse) + result.sum(choice => fee(choice))
     == (old villagers).sum(each => each.purse)
 
-  claim every offer: Offer { result.count(choice => choice == offer) <= offer.seats }
+  claim every offer: Offer {
+    result.count(choice => choice?.offer == offer) <= offer.seats
+  }
 
-  var choices = List<Offer?>()
+  var choices = List<Sale?>()
   for at in 0..villagers.size {
     choice = villagers[at].choose(with_a_seat(offers, choices), outlook)
-    if choice is some(offer) {
-      villagers[at].purse -= offer.plan.price
+    purchase = choice.map(offer => Sale { offer })
+    if purchase is some(sale) {
+      villagers[at].purse -= sale.offer.plan.price
       villagers[at].tooth = :pulled
     }
 
-    choices.push(choice)
+    choices.push(purchase)
   }
 
   choices
 }
 
-pub spec fn has_seat(offer: Offer, earlier: [Offer?]) -> Bool {
-  earlier.count(taken => taken == offer) < offer.seats
+pub spec fn has_seat(offer: Offer, earlier: [Sale?]) -> Bool {
+  earlier.count(taken => taken?.offer == offer) < offer.seats
 }
 
 // Says that the villager took the best offer that had a seat, or waited since none was worth it.
 pub spec fn chose_best(
   villager: Villager,
   offers: [Offer],
-  earlier: [Offer?],
+  earlier: [Sale?],
   outlook: Outlook,
   choice: Offer?,
 ) -> Bool {
@@ -118,14 +124,14 @@ pub spec fn all_chose_best(
   villagers: [Villager],
   offers: [Offer],
   outlook: Outlook,
-  choices: [Offer?],
+  choices: [Sale?],
 ) -> Bool {
   choices.size == villagers.size and every at, villager in villagers {
-    chose_best(villager, offers, choices[..at], outlook, choices[at])
+    chose_best(villager, offers, choices[..at], outlook, choices[at]?.offer)
   }
 }
 
-pub spec fn is_outcome(before: Villager, choice: Offer?, after: Villager) -> Bool {
+pub spec fn is_outcome(before: Villager, choice: Sale?, after: Villager) -> Bool {
   if choice is none { return after == before }
   before.tooth != :pulled
     and after.tooth == :pulled

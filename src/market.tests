@@ -1,7 +1,7 @@
 import ./samples { offer, throbbing }
 
-fn barbers_chosen(choices: [Offer?]) -> Text {
-  choices.map(choice => choice?.barber.name else "-").join(" ")
+fn barbers_chosen(choices: [Sale?]) -> Text {
+  choices.map(choice => choice?.offer.barber.name else "-").join(" ")
 }
 
 test "a customer pays and loses the tooth, and comes no more" {

@@ -5,7 +5,7 @@ import random
 import ./bills { Bill, standing_to_work }
 import ./forecast { Ride }
 import ./market {
-  Choices, all_chose_best, fees_booked, is_outcome, paid_to, pulled_by, teeth_booked,
+  Choices, Sale, all_chose_best, fee, fees_booked, is_outcome, paid_to, pulled_by, teeth_booked,
 }
 import ./news { News, mean_purses, sufferers_in, survey }
 import ./offers {
@@ -21,8 +21,8 @@ pub const weeks_in_season = 12
 pub type Season {
   pub readonly weeks_played: Size,
   pub readonly villagers: List<Villager>,
-  pub readonly sales: List<Offer>,  // The offer that was taken, for each tooth pulled so far.
-  standings: List<Standing>,        // In the order of Barber.all.
+  pub readonly sales: List<Sale>,  // What was bought, for each tooth pulled so far.
+  standings: List<Standing>,       // In the order of Barber.all.
   your_rides: List<Ride>,
   your_bill: Bill?,    // The bill that names the coming week.
   is_word_good: Bool,  // This is false from when a bill is broken until another is kept.
@@ -31,8 +31,7 @@ pub type Season {
   claim @standings.size == Barber.all.size
 
   // Money is neither made nor lost.
-  claim @villagers.sum(villager => villager.purse) + @sales.sum(sale => sale.plan.price)
-    == @opening_money
+  claim @villagers.sum(villager => villager.purse) + @sales.sum(sale => fee(sale)) == @opening_money
 
   // A pulled tooth never aches again, and its owner never pays again. No purse ever grows.
   claim every method {
@@ -116,13 +115,13 @@ pub fn Season.news(self) -> News {
 pub fn Season.teeth(self, barber: Barber) -> Size {
   claim result == teeth_booked(barber, @sales)
 
-  @sales.count(sale => sale.barber == barber)
+  @sales.count(sale => sale.offer.barber == barber)
 }
 
 pub fn Season.takings(self, barber: Barber) -> Int {
   claim result == fees_booked(barber, @sales)
 
-  @sales.sum(sale => if sale.barber == barber { sale.plan.price } else { 0 })
+  @sales.sum(sale => if sale.offer.barber == barber { sale.offer.plan.price } else { 0 })
 }
 
 pub spec fn Season.outearned(self, barber: Barber, other: Barber) -> Bool {
@@ -238,7 +237,7 @@ fn Season.work_week(edit self, plan: Plan) -> WeekReport {
   claim every at, villager in result.market.villagers {
     match result.market.choices[at] {
       none => is_week_older(villager, @villagers[at])
-      some(offer) => is_outcome(villager, offer, @villagers[at])
+      some(sale) => is_outcome(villager, sale, @villagers[at])
     }
   }
 

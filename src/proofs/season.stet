@@ -9,9 +9,9 @@ proof fn days_divide(offers: [Offer]) {
   }
 }
 
-proof fn customers_are_the_barbers(offers: [Offer], choices: [Offer?]) {
+proof fn customers_are_the_barbers(offers: [Offer], choices: [Sale?]) {
   require every choice in choices {
-    if choice is some(offer) { offers.has(offer) }
+    if choice is some(sale) { offers.has(sale.offer) }
   }
 
   claim every barber: Barber {
@@ -20,7 +20,7 @@ proof fn customers_are_the_barbers(offers: [Offer], choices: [Offer?]) {
 
   claim every offer in offers {
     if is_sole(offer, offers) {
-      pulled_by(offer.barber, choices) == choices.count(choice => choice == offer)
+      pulled_by(offer.barber, choices) == choices.count(choice => choice?.offer == offer)
     }
   }
 }
