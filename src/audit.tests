@@ -10,7 +10,7 @@ import ./villagers { Villager }
 type Price = Int where 0 <= it <= 20
 
 // A move that honors its bill goes to the promised town, if there is one, and not to `town`.
-data Move { town: Town, price: Price, style: Style, honors_bill: Bool, bill: Town? }
+data Move { town: Town, price: Price, style: Style, tonic: Bool, honors_bill: Bool, bill: Town? }
 
 fn legs(from: Town, to: Town) -> Int { [0, 1, 2, 3, 2, 1][(Int(from) - Int(to)).abs()] }
 
@@ -29,9 +29,12 @@ data Model {
   accounts: List<Account>,
   promised: Town? = none,
   bills_kept: List<Bool> = [],  // Whether each earlier week's bill was kept.
+  is_tonic_week: Bool = false,
 }
 
 fn Model.is_doubted(self) -> Bool { @bills_kept.last() == false }
+
+fn Model.has_tonic(self, offer: Offer) -> Bool { @is_tonic_week and offer.barber == :you }
 
 fn Model.surplus(self, villager: Villager, offer: Offer) -> Int {
   var pence = relief(villager) + offer.reputation / 10 - offer.plan.price
@@ -59,9 +62,11 @@ fn Model.check_day(edit self, day: DayReport, week: Int) {
   expect day.villagers == @villagers
   var seats = List<Int>()
   for offer in day.offers {
+    has_patter = @has_tonic(offer)
     edit account = @accounts[Int(offer.barber)]
     most = quick_seats(account.town, offer.plan.town)
-    seats.push(if offer.plan.style == :quick { most } else { most / 2 })
+    (quick, gentle) = if has_patter { (most - 2, most / 2 - 1) } else { (most, most / 2) }
+    seats.push(if offer.plan.style == :quick { quick } else { gentle })
     expect offer.seats == seats.last()
     if offer.barber == :you and @promised is some(town) and town != offer.plan.town {
       account.reputation -= min(account.reputation, 5)
@@ -239,12 +244,14 @@ test "a whole season agrees with the model" (seed: Int, moves: [Move; 12]) {
 
   for at, move in moves {
     news = season.news()
+    model.is_tonic_week = move.tonic
     before = copy model
     expect unpadded(screens.board(news)) == model.board(at + 1)
 
     town = if move.honors_bill and model.promised is some(promised) { promised } else { move.town }
     bill = if at < 11 { move.bill } else { none }
-    report = season.play_week(Plan { town, price: move.price, style: move.style }, bill)
+    plan = Plan { town, price: move.price, style: move.style, sells_tonic: move.tonic }
+    report = season.play_week(plan, bill)
     offers = report.eve.offers + report.market.offers
     expect offers.map(offer => Int(offer.barber)).sorted() == [0, 1, 2, 3]
     expect report.eve.offers.size <= 1

@@ -1,4 +1,4 @@
-// Reads what the player types, such as "crownhill 9 gentle", "c 9 g" or "c 9 g then d".
+// Reads what the player types, such as "crownhill 9 gentle", "c 9 g" or "c 9 g tonic then d".
 import printf
 import unicode
 import ./offers { Pence, Plan, Style }
@@ -9,7 +9,7 @@ pub data Turn { plan: Plan, bill: Town? = none }
 
 pub type Command = play(Turn) | look | help | quit
 
-pub type Part = town | price | style | bill
+pub type Part = town | price | style | bill | tonic
 pub type Mistake = unknown(word: Text) | bad_price | missing(Part) | repeated(Part) | no_next_week
 
 const columns_for_word = 44  // This is what its sentence leaves of an 80-column line.
@@ -45,16 +45,19 @@ pub fn parse(line: Str, weeks_left: Size) -> Command {
   }
 }
 
-// The parts may come in any order, and any word but "then" may be cut short.
+// The parts may come in any order, and any word but "then" and "tonic" may be cut short.
 fn parse_turn(line: Str, weeks_left: Size) -> Turn {
   var town: Town? = none, price: Pence? = none, style: Style? = none
-  var bill: Town? = none, follows_then = false
+  var bill: Town? = none, follows_then = false, sells_tonic = false
   for word in line.words() {
     if follows_then {
       fill(edit bill, town_named(word) else fail Mistake.missing(:bill), :bill)
       follows_then = false
     } else if word == "then" {
       follows_then = true
+    } else if word == "tonic" {
+      if sells_tonic { fail Mistake.repeated(:tonic) }
+      sells_tonic = true
     } else if town_named(word) is some(named) {
       fill(edit town, named, :town)
     } else if style_named(word) is some(named) {
@@ -71,6 +74,7 @@ fn parse_turn(line: Str, weeks_left: Size) -> Turn {
     town: town else fail Mistake.missing(:town),
     price: price else fail Mistake.missing(:price),
     style: style else fail Mistake.missing(:style),
+    sells_tonic,
   }
 
   if bill is not none and weeks_left == 0 { fail Mistake.no_next_week }

@@ -7,8 +7,10 @@ test "a plan may be written in full or cut short, in any order" {
 }
 
 test "every plan can be typed, by names or by initials" (plan: Plan) {
-  expect parse_early("{plan.town.title} {plan.price}d {plan.style.name}") == :play(Turn { plan })
-  expect parse_early("{plan.town.name[..1]} {plan.price} {plan.style.name[..1]}")
+  tonic = if plan.sells_tonic { " tonic" } else { "" }
+  expect parse_early("{plan.town.title} {plan.price}d {plan.style.name}{tonic}")
+    == :play(Turn { plan })
+  expect parse_early("{plan.town.name[..1]} {plan.price} {plan.style.name[..1]}{tonic}")
     == :play(Turn { plan })
 }
 
@@ -46,7 +48,8 @@ test "advice doesn't pass control characters to the terminal" {
 
 test "any town can be promised, anywhere in any plan" (plan: Plan, town: Town) {
   var words: List<Text> = [plan.town.name, "{plan.price}", plan.style.name]
-  words.insert(each(0..=3), each("then {town.name[..1]}", "THEN, {town.title},"))
+  if plan.sells_tonic { words.insert(each(0..=3), each("tonic", "TONIC,")) }
+  words.insert(each(0..=words.size), each("then {town.name[..1]}", "THEN, {town.title},"))
   expect parse_early(words.join(" ")) == :play(Turn { plan, bill: town })
 }
 
@@ -71,4 +74,22 @@ test "a bill is refused in the last week, unless the plan has another mistake" {
   expect parse("f 10 g then c", weeks_left: 0) fails :no_next_week
   expect parse("then c f 10", weeks_left: 0) fails :missing(:style)
   expect parse("f 10 g then c then d", weeks_left: 0) fails :repeated(:bill)
+}
+
+test "the tonic needs the whole word, and a plan of its own" {
+  word = each("t", "ton", "toni", "tonics")
+  expect parse_early("f 10 g {word}") fails :unknown(word)
+  expect parse_early("tonic") fails :missing(:town)
+  expect parse_early("f 10 g then tonic c") fails :missing(:bill)
+}
+
+test "a plan has only one tonic, and the first mistake from the left is named" {
+  expect parse_early(
+    each("f 10 g tonic tonic", "tonic f TONIC", "tonic tonic c d")
+  ) fails :repeated(:tonic)
+  expect parse_early("c d tonic tonic") fails :repeated(:town)
+}
+
+test "the tonic may be sold in the last week" {
+  expect parse("f 10 g tonic", weeks_left: 0) is :play(turn) and turn.plan.sells_tonic
 }

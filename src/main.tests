@@ -59,11 +59,12 @@ const slips: List<(Text, Text)> = [
   ("a 8 quit", "\"quit\" isn't a town, a price or a style."),
   ("a 8 g then", "Name next week's town after \"then\"."),
   ("a 8 g then b then c", "Your plan has room for only one bill."),
+  ("a 8 g tonic tonic", "Your plan has room for only one tonic."),
 ]
 
 type Price = Int where 0 <= it <= 20
-type Slip = Int where 0 <= it < 9
-type Line = plan(Town, Price, Style, bill: Town?) | slip(Slip) | look | help
+type Slip = Int where 0 <= it < 10
+type Line = plan(Town, Price, Style, sells_tonic: Bool, bill: Town?) | slip(Slip) | look | help
 type Lines = List<Line> where it.size <= 12
 
 test "each line gets its own answer, and only a plan moves the season on" (seed: Int, lines: Lines)
@@ -74,15 +75,16 @@ test "each line gets its own answer, and only a plan moves the season on" (seed:
   for line in lines {
     news = season.news()
     match line {
-      :plan(town, price, style, bill) => {
+      :plan(town, price, style, sells_tonic, bill) => {
         input.add("{town.name} {price} {style.name}")
+        if sells_tonic { input.add(" tonic") }
         input.add(if bill is some(next) { " then {next.name}\n" } else { "\n" })
         if bill is not none and season.weeks_played == 11 {
           answers += ["There's no market after this one.", screens.prompt]
           continue
         }
 
-        report = season.play_week(Plan { town, price, style }, bill)
+        report = season.play_week(Plan { town, price, style, sells_tonic }, bill)
         answers += [screens.week(report, season), ""] + gossip.lines(news, report)
         if season.is_over() { break }
         answers.push(screens.board(season.news()))

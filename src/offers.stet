@@ -29,7 +29,7 @@ pub const points_per_penny = 10
 pub type Reputation = Int where 0 <= it <= best_reputation
 
 // What a barber decides each week.
-pub data Plan { town: Town, price: Pence, style: Style }
+pub data Plan { town: Town, price: Pence, style: Style, sells_tonic: Bool = false }
 
 // A plan, with who has made it and the day on which they'll work.
 pub data Visit { barber: Barber, plan: Plan, day: Day }
@@ -56,21 +56,25 @@ pub fn Offer.pence_per_leg(self) -> Int {
 
 const working_hours = 10
 const hours_per_leg = 2
+pub const hours_of_patter = 2  // This is what it takes to sell the tonic.
 
 // Returns how many teeth there's time for after a ride. Its first leg is ridden before dawn.
-pub fn seats_after(ride: Legs, style: Style) -> Size {
+pub fn seats_after(ride: Legs, style: Style, sells_tonic: Bool = false) -> Size {
   claim result > 0
-  claim result * style.hours_per_tooth + max(ride - 1, 0) * hours_per_leg == working_hours
+  claim result * style.hours_per_tooth + max(ride - 1, 0) * hours_per_leg
+    == if sells_tonic { working_hours - hours_of_patter } else { working_hours }
 
-  (working_hours - max(ride - 1, 0) * hours_per_leg) / style.hours_per_tooth
+  patter = if sells_tonic { hours_of_patter } else { 0 }
+  (working_hours - patter - max(ride - 1, 0) * hours_per_leg) / style.hours_per_tooth
 }
 
 // Says that the offer is that of a barber who set out with this standing: it has their reputation,
-// and its seats fill the hours that the ride has left.
+// and its seats fill the hours that the ride and any patter have left.
 pub spec fn is_made_from(standing: Standing, offer: Offer) -> Bool {
   pulling = offer.seats * if offer.plan.style == :gentle { 2 } else { 1 }
   riding = max(distance(standing.town, offer.plan.town) - 1, 0) * 2
-  pulling + riding == 10 and offer.reputation == standing.reputation
+  patter = if offer.plan.sells_tonic { 2 } else { 0 }
+  pulling + riding + patter == 10 and offer.reputation == standing.reputation
 }
 
 // Says that this is where the barber stands, after pulling so many teeth under the offer.
@@ -84,7 +88,7 @@ pub fn Visit.offer(self, standing: Standing) -> Offer {
   claim result.barber == @barber and result.plan == @plan and result.day == @day
   claim is_made_from(standing, result) and not result.is_as_promised
 
-  seats = seats_after(standing.town.legs_to(@plan.town), @plan.style)
+  seats = seats_after(standing.town.legs_to(@plan.town), @plan.style, @plan.sells_tonic)
   Offer { barber: @barber, plan: @plan, day: @day, reputation: standing.reputation, seats }
 }
 
@@ -99,6 +103,11 @@ pub fn reputation_after(reputation: Reputation, style: Style, teeth: Size) -> Re
 test "quick work and a short ride leave time for more teeth" {
   expect [0, 1, 2, 3].map(ride => seats_after(ride, :quick)) == [10, 10, 8, 6]
   expect [0, 1, 2, 3].map(ride => seats_after(ride, :gentle)) == [5, 5, 4, 3]
+}
+
+test "the patter costs two quick seats or one gentle, however long the ride" {
+  expect [0, 1, 2, 3].map(ride => seats_after(ride, :quick, sells_tonic: true)) == [8, 8, 6, 4]
+  expect [0, 1, 2, 3].map(ride => seats_after(ride, :gentle, sells_tonic: true)) == [4, 4, 3, 2]
 }
 
 test "gentle work builds a reputation, and quick work spends it" {
