@@ -95,10 +95,12 @@ fn Model.check_day(edit self, day: DayReport, week: Int) {
 }
 
 fn Model.pull(edit self, turn: Int, offer: Offer) {
-  @villagers[turn].purse -= offer.plan.price
+  var pence = offer.plan.price
+  if @has_tonic(offer) and @villagers[turn].purse >= pence + 3 { pence += 3 }
+  @villagers[turn].purse -= pence
   @villagers[turn].tooth = :pulled
   edit account = @accounts[Int(offer.barber)]
-  account.takings += offer.plan.price
+  account.takings += pence
   account.teeth += 1
   if offer.plan.style == :gentle and account.reputation < 60 { account.reputation += 1 }
   if offer.plan.style == :quick and account.reputation > 0 { account.reputation -= 1 }

@@ -2,14 +2,32 @@
 import ./offers { Barber, Offer, Pence }
 import ./villagers { Outlook, Villager, is_worth_it, worth }
 
-// What one customer bought.
-pub data Sale { offer: Offer }
+pub const pence_per_bottle = 3
+
+// What one customer bought: a pull, and perhaps a bottle of tonic.
+pub data Sale { offer: Offer, has_bottle: Bool }
+
+pub fn Sale.cost(self) -> Pence {
+  @offer.plan.price + if @has_bottle { pence_per_bottle } else { 0 }
+}
+
+// A customer buys any tonic that's on sale, unless the pull has left them too little for it.
+fn sell_to(customer: Villager, offer: Offer) -> Sale {
+  left = customer.purse - offer.plan.price
+  Sale { offer, has_bottle: offer.plan.sells_tonic and left >= pence_per_bottle }
+}
 
 // What each villager bought, in the villagers' order, or none for one who waited.
 pub type Choices = List<Sale?>
 
 pub fn customers(choices: [Sale?], offer: Offer) -> Size {
   choices.count(choice => choice?.offer == offer)
+}
+
+pub fn takings(sales: [Sale], barber: Barber) -> Int {
+  claim result == fees_booked(barber, sales)
+
+  sales.sum(sale => if sale.offer.barber == barber { sale.cost() } else { 0 })
 }
 
 pub fn with_a_seat(offers: [Offer], earlier: [Sale?]) -> List<Offer> {
@@ -22,7 +40,8 @@ pub fn with_a_seat(offers: [Offer], earlier: [Sale?]) -> List<Offer> {
 }
 
 pub spec fn fee(choice: Sale?) -> Int {
-  if choice is some(sale) { sale.offer.plan.price } else { 0 }
+  sale = choice else return 0
+  sale.offer.plan.price + if sale.has_bottle { 3 } else { 0 }
 }
 
 // A barber's part in a day's choices, and in the book of sales.
@@ -69,7 +88,8 @@ pub fn trade(edit villagers: List<Villager>, offers: [Offer], outlook: Outlook) 
 
   claim all_chose_best(old villagers, offers, outlook, result)
 
-  // A customer pays the posted price and loses the tooth. Nothing happens to one who waits.
+  // A customer pays the posted price and for any bottle, and loses the tooth. Nothing happens to
+  // one who waits.
   claim every at, villager in old villagers { is_outcome(villager, result[at], villagers[at]) }
   claim villagers.sum(each => each.purse) + result.sum(choice => fee(choice))
     == (old villagers).sum(each => each.purse)
@@ -81,9 +101,9 @@ pub fn trade(edit villagers: List<Villager>, offers: [Offer], outlook: Outlook) 
   var choices = List<Sale?>()
   for at in 0..villagers.size {
     choice = villagers[at].choose(with_a_seat(offers, choices), outlook)
-    purchase = choice.map(offer => Sale { offer })
+    purchase = choice.map(offer => sell_to(villagers[at], offer))
     if purchase is some(sale) {
-      villagers[at].purse -= sale.offer.plan.price
+      villagers[at].purse -= sale.cost()
       villagers[at].tooth = :pulled
     }
 
@@ -132,9 +152,11 @@ pub spec fn all_chose_best(
 }
 
 pub spec fn is_outcome(before: Villager, choice: Sale?, after: Villager) -> Bool {
-  if choice is none { return after == before }
+  sale = choice else return after == before
   before.tooth != :pulled
     and after.tooth == :pulled
+    and sale.has_bottle
+      == (sale.offer.plan.sells_tonic and sale.offer.plan.price + 3 <= before.purse)
     and fee(choice) <= before.purse
     and after.purse == before.purse - fee(choice)
     and after.home == before.home

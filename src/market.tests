@@ -1,4 +1,4 @@
-import ./samples { offer, throbbing }
+import ./samples { offer, throbbing, with_tonic }
 
 fn barbers_chosen(choices: [Sale?]) -> Text {
   choices.map(choice => choice?.offer.barber.name else "-").join(" ")
@@ -24,4 +24,23 @@ test "those who wait take up no seat" {
   var villagers: List<Villager> = [Villager { ..throbbing, tooth: :rotting(-1) }, throbbing]
   offers = [Offer { ..offer(:you, 9), seats: 1 }]
   expect barbers_chosen(trade(edit villagers, offers, Outlook { weeks_left: 9 })) == "- you"
+}
+
+test "a customer buys a bottle if the pull leaves them 3d, and has the tooth out either way" {
+  (purse, left) = each((8, 0), (9, 1), (10, 2), (11, 0), (12, 1))
+  var villagers: List<Villager> = [Villager { ..throbbing, purse }]
+  yours = with_tonic(offer(:you, 8))
+  choices = trade(edit villagers, [yours], Outlook { weeks_left: 9 })
+  expect choices == [Sale { offer: yours, has_bottle: purse >= 11 }]
+  expect villagers == [Villager { ..throbbing, purse: left, tooth: :pulled }]
+  expect takings(sales(choices), :you) == purse - left
+}
+
+test "an offer with tonic is weighed on the pull alone, and only its customers buy a bottle" {
+  var villagers = List.filled(3, throbbing)
+  yours = Offer { ..with_tonic(offer(:you, 10)), seats: 1 }
+  choices =
+    trade(edit villagers, [yours, Offer { ..offer(:hob, 11), seats: 1 }], Outlook { weeks_left: 9 })
+  expect barbers_chosen(choices) == "you hob -"
+  expect villagers.map(villager => villager.purse) == [7, 9, 20]
 }

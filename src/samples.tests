@@ -14,3 +14,7 @@ pub fn offer(
 ) -> Offer {
   Offer { barber, plan: Plan { town, price, style }, day: :market, reputation: 0, seats: 5 }
 }
+
+pub fn with_tonic(plain: Offer) -> Offer {
+  Offer { ..plain, plan: Plan { ..plain.plan, sells_tonic: true } }
+}

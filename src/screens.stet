@@ -66,6 +66,7 @@ pub fn week(report: WeekReport, season: Season) -> Text {
     ["Barber", "Town", "Day", "Offer", "Teeth", "Took", "In all", "Repute"],
   ]
   for day in [report.eve, report.market] {
+    sales = market.sales(day.choices)
     for offer in day.offers {
       teeth = market.customers(day.choices, offer)
       rows.push([
@@ -74,7 +75,7 @@ pub fn week(report: WeekReport, season: Season) -> Text {
         offer.day.name,
         "{truncate("{offer.plan.price}", columns_for_price)}d {offer.plan.style.name}",
         "{teeth}/{offer.seats}",
-        "{teeth * offer.plan.price}d",
+        "{market.takings(sales, offer.barber)}d",
         "{season.takings(offer.barber)}d",
         "{season.standing(offer.barber).reputation}",
       ])

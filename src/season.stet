@@ -121,7 +121,7 @@ pub fn Season.teeth(self, barber: Barber) -> Size {
 pub fn Season.takings(self, barber: Barber) -> Int {
   claim result == fees_booked(barber, @sales)
 
-  @sales.sum(sale => if sale.offer.barber == barber { sale.offer.plan.price } else { 0 })
+  market.takings(@sales, barber)
 }
 
 pub spec fn Season.outearned(self, barber: Barber, other: Barber) -> Bool {

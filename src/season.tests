@@ -115,3 +115,13 @@ test "a believed bill replaces the forecast for a week, and habits are learned f
     expect billed.news().forecast() == expected
   }
 }
+
+test "the tonic adds to your takings for its own week, and not to your reputation" {
+  var season = Season.among(List.filled(60, throbbing))  // These fill every chair for two weeks.
+  plan = Plan { town: :acheford, price: 1, style: :gentle }
+  _ = season.play_week(Plan { ..plan, sells_tonic: true })
+  expect season.takings(:you) == 16 and season.standing(:you).reputation == 24
+
+  expect season.play_week(plan).market.offers[0].seats == 5
+  expect season.takings(:you) == 21 and season.standing(:you).reputation == 29
+}
