@@ -30,6 +30,7 @@ data Model {
   promised: Town? = none,
   bills_kept: List<Bool> = [],  // Whether each earlier week's bill was kept.
   is_tonic_week: Bool = false,
+  bottles: Int = 0,  // How many have been sold all season.
 }
 
 fn Model.is_doubted(self) -> Bool { @bills_kept.last() == false }
@@ -96,7 +97,11 @@ fn Model.check_day(edit self, day: DayReport, week: Int) {
 
 fn Model.pull(edit self, turn: Int, offer: Offer) {
   var pence = offer.plan.price
-  if @has_tonic(offer) and @villagers[turn].purse >= pence + 3 { pence += 3 }
+  if @has_tonic(offer) and @villagers[turn].purse >= pence + 3 {
+    pence += 3
+    @bottles += 1
+  }
+
   @villagers[turn].purse -= pence
   @villagers[turn].tooth = :pulled
   edit account = @accounts[Int(offer.barber)]
@@ -151,6 +156,16 @@ fn Model.bill_talk(self, worked_in: Town) -> List<Text> {
   if town == worked_in { return ["You kept your word to {town.title}."] }
   repute = max(@accounts[0].reputation - 5, 0)
   ["You broke your word to {town.title}, and began work with a repute of {repute}."]
+}
+
+// `before` is the model as the week began.
+fn Model.tonic_talk(self, before: Model) -> List<Text> {
+  if not @is_tonic_week { return [] }
+  match @bottles - before.bottles {
+    0 => ["You sold no tonic."]
+    1 => ["You sold 1 bottle of tonic for 3d."]
+    bottles => ["You sold {bottles} bottles of tonic for {3 * bottles}d."]
+  }
 }
 
 // `before` is the model as the week began.
@@ -286,7 +301,7 @@ test "a whole season agrees with the model" (seed: Int, moves: [Move; 12]) {
     // An ambush takes one line, or two if it found the player. gossip.tests checks their words.
     ambush_lines = report.eve.offers.sum(offer => if offer.plan.town == town { 2 } else { 1 })
     told = heard[bill_talk.size + ambush_lines..].join("\n")
-    expect unpadded(told) == before.town_talk(report, at + 1)
+    expect unpadded(told) == before.town_talk(report, at + 1) + model.tonic_talk(before)
   }
 
   expect season.is_over()

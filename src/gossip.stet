@@ -1,6 +1,6 @@
 // What the player hears after market day, so that they can learn from it.
 import ./forecast { Clue }
-import ./market
+import ./market { pence_per_bottle }
 import ./news { News }
 import ./offers { Barber, Offer }
 import ./season { WeekReport }
@@ -30,7 +30,10 @@ fn excuse(villager: Villager, yours: Offer, outlook: Outlook) -> Excuse {
 // `news` is from the start of the week.
 pub fn lines(news: News, report: WeekReport) -> List<Text> {
   yours = report.market.offers[0]
-  bill_lines(news, yours) + ambush_lines(news, report, yours) + town_lines(news, report, yours)
+  bill_lines(news, yours)
+    + ambush_lines(news, report, yours)
+    + town_lines(news, report, yours)
+    + tonic_lines(report, yours)
 }
 
 fn bill_lines(news: News, yours: Offer) -> List<Text> {
@@ -82,6 +85,13 @@ fn town_lines(news: News, report: WeekReport, yours: Offer) -> List<Text> {
   walkers = market.customers(report.market.choices, yours) - locals
   if walkers > 0 { told.push("{walkers} walked in from elsewhere to see you.") }
   told
+}
+
+fn tonic_lines(report: WeekReport, yours: Offer) -> List<Text> {
+  if not yours.plan.sells_tonic { return [] }
+  bottles = report.market.choices.count(choice => choice?.has_bottle == true)
+  if bottles == 0 { return ["You sold no tonic."] }
+  ["You sold {bottles.with_noun("bottle", "bottles")} of tonic for {bottles * pence_per_bottle}d."]
 }
 
 fn tally(edit told: List<Text>, count: Size, words: Str) {

@@ -1,7 +1,7 @@
 import ./bills { Bill }
 import ./forecast { Ride }
 import ./offers { Plan }
-import ./samples { offer, throbbing }
+import ./samples { offer, throbbing, with_tonic }
 import ./season { DayReport, Season }
 import ./towns { Town }
 
@@ -44,6 +44,17 @@ test "everyone who ached in your town is accounted for" {
 
 test "an empty town" {
   expect heard([], [offer(:you, 8)]) == ["Nobody ached in Acheford."]
+}
+
+test "the news ends with the bottles that were sold, which may be fewer than the teeth" {
+  (buyers, line) = each(
+    (0, "You sold no tonic."),
+    (1, "You sold 1 bottle of tonic for 3d."),
+    (4, "You sold 4 bottles of tonic for 12d."),
+  )
+  villagers = List.filled(buyers, throbbing) + [Villager { ..throbbing, purse: 10 }]
+  expect heard(villagers, [with_tonic(offer(:you, 8))])[1..]
+    == ["   {buyers + 1} sat in your chair", line]
 }
 
 test "you hear of an ambush, whether it worked or not" {
