@@ -37,6 +37,16 @@ In the promised week:
 - **If you work anywhere else,** you lose 5 points of reputation, stopping at 0, before any customer
   weighs your offer.
 
+## The tonic
+Add `tonic`, in full, anywhere in a plan to sell bottles from your chair: `f 10 g tonic`. It holds
+for that week alone, and goes with bills, kept or broken. Rivals never sell it.
+- **The patter takes two hours,** so you have two seats fewer for quick work, or one fewer for
+  gentle. The week's table shows the seats that you had, and the board shows them without the tonic.
+- **Each of your customers buys a bottle for 3d** once the tooth is out, on top of your price. One
+  who has less than 3d left goes without, since nobody spends more than they have.
+- **Villagers weigh only the price of the pull,** and bottles do nothing to your reputation.
+- **The money counts in your takings,** and the week's news ends with how many bottles you sold.
+
 ## What's proved
 These hold for any week of any season, whatever you plan.
 - A pulled tooth never aches again, and its owner never pays again.

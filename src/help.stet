@@ -1,7 +1,9 @@
 // The rules, for the player. The numbers come from the tables that the game plays by.
 import ./bills { cost_of_breaking }
+import ./market { pence_per_bottle }
 import ./offers {
-  Day, Style, best_reputation, pence_per_promised_leg, points_per_penny, seats_after,
+  Day, Style, best_reputation, hours_of_patter, pence_per_promised_leg, points_per_penny,
+  seats_after,
 }
 import ./villagers { Ache, dread, most_patience, patience_for_bills }
 
@@ -9,6 +11,8 @@ pub fn text() -> Text {
   twinge = Ache.twinge.relief
   throb = Ache.throb.relief
   agony = Ache.agony.relief
+  quick_seats_lost = hours_of_patter / Style.quick.hours_per_tooth
+  gentle_seats_lost = hours_of_patter / Style.gentle.hours_per_tooth
   """
 
     Each week, name a town, a price in pence and a style, in any order. Initials
@@ -42,5 +46,10 @@ pub fn text() -> Text {
     Believed or doubted, a bill is then kept or broken:
       kept       You work there, and the walk to your chair costs just {pence_per_promised_leg}d a leg.
       broken     You work elsewhere, and lose {cost_of_breaking} points of repute before you begin.
+
+    Add "tonic", in full, to a plan, as in "f 10 g tonic", to sell it for that week.
+    The patter takes {hours_of_patter} hours, which costs you {quick_seats_lost} quick seats or {gentle_seats_lost} gentle. Villagers
+    weigh only the price of the pull. Once the tooth is out, each customer who still
+    has {pence_per_bottle}d buys a bottle for that. Bottles add to your takings, but not your repute.
     """
 }

@@ -1,4 +1,5 @@
-// The claims in villagers.stet, offers.stet and bills.stet spell out these same numbers.
+// The claims in villagers.stet, offers.stet, bills.stet and market.stet spell out these same
+// numbers.
 test "help gives the sums that the game is proved to use" {
   expect text() == """
 
@@ -33,5 +34,10 @@ test "help gives the sums that the game is proved to use" {
     Believed or doubted, a bill is then kept or broken:
       kept       You work there, and the walk to your chair costs just 2d a leg.
       broken     You work elsewhere, and lose 5 points of repute before you begin.
+
+    Add "tonic", in full, to a plan, as in "f 10 g tonic", to sell it for that week.
+    The patter takes 2 hours, which costs you 2 quick seats or 1 gentle. Villagers
+    weigh only the price of the pull. Once the tooth is out, each customer who still
+    has 3d buys a bottle for that. Bottles add to your takings, but not your repute.
     """
 }

@@ -137,7 +137,7 @@ test "a new season prints the number that repeats it" with scenarios {
 }
 
 test "every line fits in 80 columns" with scenarios {
-  plans = each(tour, "a 8 g then b\n".repeat(12))
+  plans = each(tour, "a 8 g then b\n".repeat(12), "a 8 q tonic\n".repeat(12))
   with_game(() => {
     for line in transcript("help\n" + plans).lines() { expect line.char_count() <= 80 }
   })
