@@ -33,6 +33,8 @@ pub fn visits(news: News) -> List<Visit> {
     visit.day == :market or visit.plan.town == news.forecast()?.town
   }
 
+  claim every visit in result { not visit.plan.sells_tonic }
+
   var chosen = List<Visit>()
   if ambush(news) is some(visit) { chosen.push(visit) }
   for rival in Rival.all {
@@ -48,7 +50,7 @@ pub fn visits(news: News) -> List<Visit> {
 // the forecast, it's made by the one who gains most by it.
 fn ambush(news: News) -> Visit? {
   claim if result is some(visit) {
-    visit.barber != :you and visit.plan.town == news.forecast()?.town
+    visit.barber != :you and not visit.plan.sells_tonic and visit.plan.town == news.forecast()?.town
   }
 
   forecast = try news.forecast()
@@ -68,7 +70,7 @@ fn ambush(news: News) -> Visit? {
 
 fn Rival.best_prospect(self, news: News, towns: [Town], day: Day, contested: [Town]) -> Prospect {
   claim result.visit.barber == @barber and result.visit.day == day
-  claim towns.has(result.visit.plan.town)
+  claim towns.has(result.visit.plan.town) and not result.visit.plan.sells_tonic
 
   var prospects = List<Prospect>()
   for town in towns {

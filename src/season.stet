@@ -165,7 +165,7 @@ fn Season.rival_offers(self) -> List<Offer> {
   }
 
   claim every offer in result { is_made_from(@standing(offer.barber), offer) }
-  claim every offer in result { not offer.is_as_promised }
+  claim every offer in result { not offer.is_as_promised and not offer.plan.sells_tonic }
 
   rivals.visits(@news()).map(visit => visit.offer(@standing(visit.barber)))
 }
@@ -247,6 +247,11 @@ fn Season.work_week(edit self, plan: Plan) -> WeekReport {
     fees_booked(barber, @sales) == fees_booked(barber, old @sales) + paid_to(barber, choices)
       and teeth_booked(barber, @sales)
         == teeth_booked(barber, old @sales) + pulled_by(barber, choices)
+  }
+
+  // Bottles are sold only to your own customers, and only if this week's plan says so.
+  claim every choice in choices {
+    if choice is some(sale) and sale.has_bottle { sale.offer.barber == :you and plan.sells_tonic }
   }
 
   // No barber pulls more teeth than the day has time for. Only their work moves their name, or a
@@ -351,8 +356,8 @@ fn Season.work(edit self, take offers: List<Offer>, outlook: Outlook) -> DayRepo
   DayReport { offers, villagers, choices }
 }
 
-// Whatever you plan, your rivals make the same offers that week. So they can't tell whether you're
-// about to keep your word.
+// Whatever you plan, with tonic or without, your rivals make the same offers that week. So they
+// can't tell whether you're about to keep your word.
 pub fn rivals_ignore_your_plan(season: Season, one: Plan, another: Plan, next_town: Town?) -> Bool {
   require not season.is_over()
   claim result
