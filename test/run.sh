@@ -23,6 +23,15 @@ grep -Eq '^You +0 +20 +0d$' out
 grep -q '^Your plan has room for only one bill.$' out
 [ "$(tail -n 7 out)" = "$(tail -n 7 first)" ]
 
+# Nor does a line of a million tonics.
+{ yes tonic | head -n 1000000 | tr '\n' ' '; echo; cat plans; } | "$PROGRAM" --seed 7 > out
+grep -q '^Your plan has room for only one tonic.$' out
+[ "$(tail -n 7 out)" = "$(tail -n 7 first)" ]
+
+# A bottle on top of the highest price overflows nothing.
+yes 'dentdale 9223372036854775807 quick tonic' | head -n 12 | "$PROGRAM" --seed 7 > out
+[ "$(grep -c '^You sold no tonic.$' out)" = 12 ]
+
 # A season without bills plays as it always has. This sum is of 100 seasons from before there were
 # bills, each from its first board on.
 for seed in $(seq 1 25); do
@@ -33,8 +42,8 @@ for seed in $(seq 1 25); do
 done > unbilled
 [ "$(cksum < unbilled)" = "1065359461 1338259" ]
 
-# So does a season with bills but no tonic. This sum is of 100 seasons from before there was a tonic,
-# with bills that are kept, broken and doubted.
+# So does a season with bills but no tonic. This sum is of 100 seasons from before there was a
+# tonic, with bills that are kept, broken and doubted.
 for seed in $(seq 1 25); do
   for lap in 'f 10 g then f' 'a 8 g then b,b 3 q then c,c 12 g then a' \
     'f 9 g then c,a 4 q then e,e 2 g' 'c 7 q then d,b 5 g,e 3 q then b,b 8 g'; do
