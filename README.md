@@ -50,13 +50,16 @@ for that week alone, and goes with bills, kept or broken. Rivals never sell it.
 ## What's proved
 These hold for any week of any season, whatever you plan.
 - A pulled tooth never aches again, and its owner never pays again.
-- No villager spends more than they have. A customer pays just the posted price, and loses the
-  tooth.
+- No villager spends more than they have. A customer pays just the posted price, and 3d for a bottle
+  if they buy one, and loses the tooth.
+- Bottles are sold only to your own customers, one each, and only in a week whose plan has the
+  tonic. In such a week, each of them buys one just if the pull leaves them 3d or more. Rivals never
+  offer it. Showing the bottles in the week's table and news is only tested.
 - Each day, a villager takes the best of all that day's offers that still have a seat and that they
   can pay for, and waits only if none is worth it. What an offer is worth is the sum that `help`
-  gives. Which of two equally good offers they take is only tested.
-- Whatever town, price and style you choose, your rivals make the same offers that week. So they
-  can't tell whether you're about to keep your word.
+  gives, with no part for the tonic. Which of two equally good offers they take is only tested.
+- Whatever town, price and style you choose, and whether or not you sell tonic, your rivals make the
+  same offers that week. So they can't tell whether you're about to keep your word.
 - Rivals are never shown your earlier prices. Their offers depend only on the week, the counts of
   aches, the mean purses of those who still ache, each barber's town and reputation, your route
   (with the town that ached most at each ride), and the town that your bills promise and whether
@@ -69,11 +72,12 @@ These hold for any week of any season, whatever you plan.
 - The walk costs 2d a leg just when you keep a bill, and only to your chair. A bill makes only its
   own town hold out for 3d, only on the eve, and only if it's believed.
 - The barbers' takings start at nothing and add up to just what the villagers have spent, and each
-  fee and tooth is credited to the barber whom the villager chose. A season is never begun again or
-  wound back.
+  fee, bottle and tooth is credited to the barber whom the villager chose. A season is never begun
+  again or wound back.
 - Each barber works on just one day a week, and pulls no more teeth than their ride and style leave
-  time for. Their reputation moves by a point for each tooth, between 0 and 60. All else that
-  moves it is a broken bill, which costs you 5 points, stopping at 0, before you begin work.
+  time for, less two hours for any patter. Their reputation moves by a point for each tooth, between
+  0 and 60. All else that moves it is a broken bill, which costs you 5 points, stopping at 0, before
+  you begin work.
 - The closing ranking runs from the highest takings to the lowest, and the verdict names a sole
   winner just when they've taken more than each of the others. Putting these on the screen is only
   tested.
@@ -83,20 +87,22 @@ These hold for any week of any season, whatever you plan.
   a line, and so which are refused, is only tested.
 
 ## What's only tested
-- Whole seasons, with generated seeds, plans and bills, agree with a separate model of the rules in
-  every choice, purse, tooth, reputation and total. So do each week's board, results, closing table,
-  news of your bill and account of your town (src/audit.tests). The model takes the rivals' plans as
-  given.
+- Whole seasons, with generated seeds, plans, bills and tonic, agree with a separate model of the
+  rules in every choice, purse, tooth, reputation and total. So do each week's board, results,
+  closing table, news of your bill and bottles, and account of your town (src/audit.tests). The
+  model takes the rivals' plans as given.
 - The screens' layout, the help and the news of an ambush, by examples. Generated sessions of plans
   and mistakes get the right screens in the right order (src/main.tests), and the sessions in
   src/sessions/ are matched in full.
 - That rivals allow for the 3d when they price, and pay no heed to a doubted bill
   (src/rivals.tests).
-- That 100 seasons without bills play just as they did before there were any (test/run.sh).
+- That seasons without the tonic play as they did: 100 from before there were bills, and 100 with
+  bills from before there was a tonic (test/run.sh).
 - The villagers that a season starts with, and that a seed repeats it.
 - The rivals' forecasts and prices, and the game's balance: a predictable player seldom wins, and
-  one who dodges the forecast usually does (src/balance.tests). Any circuit of up to four weeks is
-  forecast after two laps and a week, if the worst aches are elsewhere (src/forecast.tests).
+  one who dodges the forecast usually does (src/balance.tests, which sells no tonic). Any circuit of
+  up to four weeks is forecast after two laps and a week, if the worst aches are elsewhere
+  (src/forecast.tests).
 
 Outside the parser, freedom from crashes isn't proved, and the proofs are about calls that return.
 Indexes, ranges and arithmetic are checked at run time, as is that no week is played after the last.
