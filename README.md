@@ -48,43 +48,54 @@ for that week alone, and goes with bills, kept or broken. Rivals never sell it.
 - **The money counts in your takings,** and the week's news ends with how many bottles you sold.
 
 ## What's proved
-These hold for any week of any season, whatever you plan.
+These hold in any week of any season, whatever you plan. They're about what happens in the game:
+how your line is understood, and what the screens then show, are only tested.
+
+**Villagers**
 - A pulled tooth never aches again, and its owner never pays again.
-- No villager spends more than they have. A customer pays just the posted price, and 3d for a bottle
-  if they buy one, and loses the tooth.
-- Bottles are sold only to your own customers, one each, and only in a week whose plan has the
-  tonic. In such a week, each of them buys one just if the pull leaves them 3d or more. Rivals never
-  offer it. Showing the bottles in the week's table and news is only tested.
-- Each day, a villager takes the best of all that day's offers that still have a seat and that they
-  can pay for, and waits only if none is worth it. What an offer is worth is the sum that `help`
-  gives, with no part for the tonic. Which of two equally good offers they take is only tested.
-- Whatever town, price and style you choose, and whether or not you sell tonic, your rivals make the
-  same offers that week. So they can't tell whether you're about to keep your word.
-- Rivals are never shown your earlier prices. Their offers depend only on the week, the counts of
-  aches, the mean purses of those who still ache, each barber's town and reputation, your route
-  (with the town that ached most at each ride), and the town that your bills promise and whether
-  they're believed. A price still affects who is left aching.
-- At most one rival slips in each week, and only in the town that's forecast. A believed bill is the
-  forecast, with the highest confidence, and otherwise it goes by your habits. How it's made from
-  those is only tested.
+- No villager spends more than they have. A customer loses the tooth, and pays just the posted
+  price, plus 3d if they buy a bottle.
+- Each day, a villager takes the best of that day's offers that still have a seat and that they can
+  pay for, and waits only if none is worth it. They go by the sums in `help`, and the tonic has no
+  part in those. Which of two equally good offers they take is only tested.
+
+**Rivals**
+- Rivals make the same offers that week whatever your town, price and style, and whether or not you
+  sell tonic. So they can't tell whether you're about to keep your word.
+- Rivals never see your earlier prices, though a price affects who is left aching. They go only by:
+  - the week, and the aches and mean purses on the board
+  - each barber's town and reputation
+  - your route, and which town ached most each time you set out
+  - the town that your bill promises, and whether it's believed.
+- At most one rival slips in each week, and only in the town where you're expected. If your bill is
+  believed, that's the town that it promises. Whether a rival slips in at all, and how they guess
+  your town from your habits, are only tested.
+
+**Bills and the tonic**
 - Posting a bill changes nothing in that week, and none is posted in the last. It binds just the
-  next week, when it's kept or broken once, and it's believed unless your previous bill was broken.
-- The walk costs 2d a leg just when you keep a bill, and only to your chair. A bill makes only its
-  own town hold out for 3d, only on the eve, and only if it's believed.
-- The barbers' takings start at nothing and add up to just what the villagers have spent, and each
-  fee, bottle and tooth is credited to the barber whom the villager chose. A season is never begun
-  again or wound back.
-- Each barber works on just one day a week, and pulls no more teeth than their ride and style leave
-  time for, less two hours for any patter. Their reputation moves by a point for each tooth, between
-  0 and 60. All else that moves it is a broken bill, which costs you 5 points, stopping at 0, before
-  you begin work.
-- The closing ranking runs from the highest takings to the lowest, and the verdict names a sole
-  winner just when they've taken more than each of the others. Putting these on the screen is only
-  tested.
+  next week, when it's kept or broken once. It's believed unless your previous bill was broken.
+- The walk costs 2d a leg only to your chair, and just when you keep a bill.
+- A bill makes villagers hold out for 3d only in its own town, only on the eve, and only if it's
+  believed.
+- Only your own customers buy bottles, and only in a week whose plan has the tonic. Each buys one if
+  the pull leaves them 3d or more, and otherwise none. Rivals never offer it.
+
+**Work and takings**
+- Each barber works on just one day a week, and pulls no more teeth than their ride, their style and
+  any patter leave time for.
+- Reputation rises a point for each gentle pull and falls a point for each quick one, between 0 and
+  60. Nothing else moves it but a broken bill, which costs you 5 points before you begin work.
+- Takings start at nothing, and add up to just what the villagers have spent. Each fee, bottle and
+  tooth is credited to the barber whom the villager chose.
+- The closing ranking runs from the highest takings to the lowest. A barber is named the sole winner
+  just when they've taken more than each of the others.
+
+**Your turns**
+- Each week is played once, on the plan and bill that were read from your latest line. A season is
+  never begun again or wound back.
 - A line that's refused never costs a week or closes the season, and no line crashes the parser.
-  Every line that's read reaches the parser, and the game only ends in an error if the input can't
-  be read. Each week is played once, on the plan and bill that were just read. How the parser takes
-  a line, and so which are refused, is only tested.
+- Unless it crashes or can't print, the game stops early only if you quit, or if the input ends or
+  can't be read.
 
 ## What's only tested
 - Whole seasons, with generated seeds, plans, bills and tonic, agree with a separate model of the
