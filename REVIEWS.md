@@ -34,3 +34,50 @@ NOTES.md or README.md names each of these. The examples are in season 3.
 5. **A bluff costs no reputation once you have none.** After `b 3 q`, `b 0 q` and `b 0 q then a`,
    working in Bridgework again sends Widow Clove to Acheford, and all you lose is the next bill's
    being believed.
+
+## 2027-01-08, a second look: single villagers, rivals and the terminal
+One small bug found, in which the game and README.md disagree. Nothing was wrong with the money, the
+teeth or the villagers' choices.
+
+### Bug
+1. **A short circuit isn't always forecast if it begins after week 1.**
+   - Input: season 27, riding `e e e c a e e c a e e`, each at `9 g`. From week 2 that's the circuit
+     `e e c a`, and Bridgework aches most in every week.
+   - Right answer: in week 11, after two laps and a week, rivals expect Eyetooth. README.md says
+     that "any circuit of up to four weeks is forecast after two laps and a week, if the worst aches
+     are elsewhere".
+   - What it did: `Doctor Fox hurried to Crownhill to get there before you, and guessed wrong.`
+   - Also in season 0, riding `f a f f a f a f a`: in week 9 he goes to Fangfoss, not Acheford.
+   - Both guesses fit the rule for forecasts in NOTES.md, so the two pages disagree as well.
+
+### What was tried, on the built game
+- 5,000 seasons over 1,000 seeds, against a separate model that was given each season's villagers
+  and the rivals' offers. It followed every villager through 1.17 million pulls, 41,812 of them with
+  equally good offers. Every board, week's table, line of news and closing total agreed with it.
+- The 29,307 ambushes in those seasons. Each was in the town that NOTES.md's rule forecasts, and any
+  rumor named the right habit or bill.
+- 80,000 routes that settle into a circuit, on the model. Misses were then played on the game.
+- Nine fixed routes, with and without bills and tonic, over 200 seasons each.
+- A real terminal: Ctrl-D at the prompt and in mid-line, Ctrl-C, backspace, arrow keys, stopping and
+  resuming, resizing, and non-blocking input.
+- 28 lines such as a person might type or paste, with stray words, punctuation, a byte-order mark
+  or a no-break space. Also 30 seasons begun without a seed, which their printed numbers all repeat.
+
+### More gaps, for the owner to decide
+The five above still stand.
+
+6. **A player who announces every stop wins about half the time.** Stay in Fangfoss all season, at
+   `9 g` for nine weeks and `4 q` for three. Over seeds 0 to 199 that never wins, but with `then f`
+   in each week but the last it wins 98. A plain tour from Acheford on goes from 1 win to 104 when
+   its bills are posted and kept, though it's ambushed nine times a season. Bills work as their
+   ticket says, but README.md says that a predictable player seldom wins, and the balance tests post
+   none. They don't help every route: `f c f d` wins nothing either way.
+7. **Everyday words can be read as towns.** `f 10 g then a tonic` posts a bill for Acheford, which
+   shows only on the next board and can't be taken back. `8 d gentle`, meant as 8d with the town
+   forgotten, spends the week in Dentdale. NOTES.md says that a mistyped line never costs a week.
+8. **A rumor says "always" of something done once.** In season 114, play `b 1 g tonic then d`,
+   `d 1 g then c`, `c 0 g then d`, `d 1 g tonic then d`, `b 0 g tonic then b` and `b 0 q tonic`. The
+   word is that "you always go where it hurts most", which was so in one of the five earlier weeks.
+9. **Rivals don't learn from an empty chair.** In season 468, play `f 22 q`, `c 12 g`, `b 12 q` and
+   `e 7 g`. Widow Clove pulls nothing in Crownhill for three weeks running, and raises her price.
+   It's rare: a rival had an empty week 3% of the time, and three in a row in under 1% of seasons.
