@@ -93,3 +93,21 @@ test "a plan has only one tonic, and the first mistake from the left is named" {
 test "the tonic may be sold in the last week" {
   expect parse("f 10 g tonic", weeks_left: 0) is :play(turn) and turn.plan.sells_tonic
 }
+
+// Returns what the player is told, or none if the line isn't refused.
+fn reply_to(line: Str) -> Text? {
+  _ = parse_early(line) catch mistake { return mistake.advice() }
+  none
+}
+
+const about_d = "Did you mean Dentdale? Type \"dent\" for the town, or join the d to the price."
+const about_a = "Did you mean Acheford? Type \"ach\" for the town, or just \"tonic\" for the tonic."
+
+test "a d that has come apart from its price isn't taken for Dentdale" {
+  expect reply_to(each("8 d gentle", "8, D, gentle", "g 0 d", "f 8 d g")) == about_d
+}
+
+test "the a of \"a tonic\" isn't taken for Acheford" {
+  line = each("f 10 g then a tonic", "10 g A, Tonic", "f a tonic", "f 10 g then c then a tonic")
+  expect reply_to(line) == about_a
+}
