@@ -1,3 +1,5 @@
+import random
+
 fn parse_early(line: Str) -> Command { parse(line, weeks_left: 11) }
 
 test "a plan may be written in full or cut short, in any order" {
@@ -110,4 +112,37 @@ test "a d that has come apart from its price isn't taken for Dentdale" {
 test "the a of \"a tonic\" isn't taken for Acheford" {
   line = each("f 10 g then a tonic", "10 g A, Tonic", "f a tonic", "f 10 g then c then a tonic")
   expect reply_to(line) == about_a
+}
+
+fn one_of(edit rng: random.Rng, phrases: [Text]) -> Text { phrases[rng.below(phrases.size)] }
+
+fn ways_to_name(town: Town) -> List<Text> { [town.title, town.name[..1], town.name[..3]] }
+
+// Words a turn as a person might, in any order. They may forget either town.
+fn in_everyday_words(turn: Turn, edit rng: random.Rng) -> Text {
+  price = turn.plan.price
+  var phrases: List<Text> = [
+    one_of(edit rng, ways_to_name(turn.plan.town) + [""]),
+    one_of(edit rng, ["{price}", "{price}d", "{price} d", "{price}, D", "{price} pence"]),
+    one_of(edit rng, [turn.plan.style.name, turn.plan.style.name[..1]]),
+  ]
+  if turn.plan.sells_tonic {
+    phrases.push(one_of(edit rng, ["tonic", "a tonic", "A Tonic", "and a tonic", "the tonic"]))
+  }
+
+  if turn.bill is some(town) {
+    phrases.push("then " + one_of(edit rng, ways_to_name(town) + [""]))
+  }
+
+  rng.shuffle(edit phrases)
+  phrases.join(one_of(edit rng, [" ", ", "]))
+}
+
+test "a plan in everyday words is played as it was meant, or refused" (turn: Turn, seed: Int) {
+  var rng = random.new(seed)
+  for _ in 0..100 {
+    line = in_everyday_words(turn, edit rng)
+    command = parse_early(line) catch _ { continue }
+    expect (line, command) == (line, :play(turn))
+  }
 }
