@@ -13,17 +13,18 @@
    town. All that they have to go by is their three habits and my bills.
 5. The takings are honest: every penny left a villager's purse, and went to the barber they chose.
 6. No barber pulls more teeth than the day has time for.
-7. A mistyped line never costs me a week.
+7. A mistyped line never costs me a week. A line that's refused posts no bill either.
 8. A bill binds just the one week that it names. Posting it changes nothing in the week when I post
    it, and when that next week is played it's either kept or broken, once.
 9. Rivals learn only the town from a bill. They never learn my price, or whether I'm about to keep
    my word.
 10. A season in which I post no bills and sell no tonic plays exactly as it did before there were
-    bills.
+    bills, given the same accepted plans. A stray `d` or `a` is refused in every season.
 11. Bottles are sold only to my own customers, at most one each, and only in a week whose plan says
     `tonic`. Rivals never sell it.
 12. Rivals make the same offers that week, whether or not I sell tonic.
-13. A season in which no plan says `tonic` plays exactly as it did before there was a tonic.
+13. A season in which no plan says `tonic` plays exactly as it did before there was a tonic, given
+    the same accepted plans.
 
 ## Other rules that a player would notice
 - The game's `help` gives the numbers for aches, walks, styles, thrift, reputation, bills and the
@@ -67,6 +68,8 @@
   Closing the season early breaks no bill.
 - The tonic is `tonic`, in full, anywhere in a plan but between `then` and its town. A plan with a
   second one is refused.
+- A stray `d` or `a` (README.md gives the two forms) counts as a mistake where that letter stands.
+  It's named even if the letter would also be a second town or bill, or a bill in week 12.
 - In a week with the tonic, the week's table shows the seats that the patter left, while the board
   always shows them without it. The patter takes its two hours even if nobody buys.
 - Bottles count in `Took`, `In all` and the closing takings, but not in `Offer`. In a week with the

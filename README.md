@@ -25,6 +25,13 @@ do, `look` shows the towns again, and `quit` closes the season early. In season 
        5 thought the ache the lesser evil
     1 walked in from elsewhere to see you.
 
+An initial will do for a town, except in two places where it may be an everyday word. There the line
+is refused, whatever its capitals and commas, and you type it again:
+- **`d` straight after a price that has no d of its own,** as in `8 d gentle`. Type `8 dent gentle`
+  for Dentdale, or `8d` for the price.
+- **`a` straight before `tonic`,** as this week's town or a bill's, as in `f 10 g then a tonic`.
+  Type `ach tonic` for Acheford, or just `tonic`.
+
 ## Bills
 Add `then` and a town to a plan to announce where you'll be: `f 10 g then c` works Fangfoss this
 week, and promises Crownhill for the next. Bills cost nothing, and you can post one in any week but

@@ -10,7 +10,15 @@ pub data Turn { plan: Plan, bill: Town? = none }
 pub type Command = play(Turn) | look | help | quit
 
 pub type Part = town | price | style | bill | tonic
-pub type Mistake = unknown(word: Text) | bad_price | missing(Part) | repeated(Part) | no_next_week
+
+pub type Mistake =
+  | unknown(word: Text)
+  | bad_price
+  | missing(Part)
+  | repeated(Part)
+  | no_next_week
+  | stray_d
+  | stray_a
 
 const columns_for_word = 44  // This is what its sentence leaves of an 80-column line.
 
@@ -28,6 +36,8 @@ pub fn Mistake.advice(self) -> Text {
     :missing(part) => "Your plan needs a {part.name}."
     :repeated(part) => "Your plan has room for only one {part.name}."
     :no_next_week => "There's no market after this one."
+    :stray_d => "Did you mean Dentdale? Type \"dent\" for the town, or join the d to the price."
+    :stray_a => "Did you mean Acheford? Type \"ach\" for the town, or just \"tonic\" for the tonic."
   }
 }
 
@@ -49,7 +59,11 @@ pub fn parse(line: Str, weeks_left: Size) -> Command {
 fn parse_turn(line: Str, weeks_left: Size) -> Turn {
   var town: Town? = none, price: Pence? = none, style: Style? = none
   var bill: Town? = none, follows_then = false, sells_tonic = false
+  var previous: Str = "", ahead = line.words()
+  _ = ahead.next()
   for word in line.words() {
+    refuse_if_stray(previous, word, ahead.next())
+    previous = word
     if follows_then {
       fill(edit bill, town_named(word) else fail Mistake.missing(:bill), :bill)
       follows_then = false
@@ -79,6 +93,12 @@ fn parse_turn(line: Str, weeks_left: Size) -> Turn {
 
   if bill is not none and weeks_left == 0 { fail Mistake.no_next_week }
   Turn { plan, bill }
+}
+
+// In "8 d" and "a tonic", there's no telling whether the letter is a town's initial.
+fn refuse_if_stray(previous: Str, word: Str, next: Str?) {
+  if word == "d" and previous.to_int() is not none { fail Mistake.stray_d }
+  if word == "a" and next == "tonic" { fail Mistake.stray_a }
 }
 
 fn fill<T>(edit slot: T?, take value: T, part: Part) {

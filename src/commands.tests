@@ -52,7 +52,12 @@ test "any town can be promised, anywhere in any plan" (plan: Plan, town: Town) {
   var words: List<Text> = [plan.town.name, "{plan.price}", plan.style.name]
   if plan.sells_tonic { words.insert(each(0..=3), each("tonic", "TONIC,")) }
   words.insert(each(0..=words.size), each("then {town.name[..1]}", "THEN, {town.title},"))
-  expect parse_early(words.join(" ")) == :play(Turn { plan, bill: town })
+  line = words.join(" ")
+  if line.lower_ascii().contains("then a tonic") {
+    expect parse_early(line) fails :stray_a
+  } else {
+    expect parse_early(line) == :play(Turn { plan, bill: town })
+  }
 }
 
 test "a bill needs the whole word, and a town straight after it" {
@@ -144,5 +149,51 @@ test "a plan in everyday words is played as it was meant, or refused" (turn: Tur
     line = in_everyday_words(turn, edit rng)
     command = parse_early(line) catch _ { continue }
     expect (line, command) == (line, :play(turn))
+  }
+}
+
+test "a d or an a anywhere else is still a town" {
+  (line, spelled_out) = each(
+    ("8d d g", "dentdale 8 g"),
+    ("8 g d", "dentdale 8 g"),
+    ("8 de g", "dentdale 8 g"),
+    ("8 dent g", "dentdale 8 g"),
+    ("f 10 then d g", "f 10 g then dentdale"),
+    ("tonic a 9 g", "acheford 9 g tonic"),
+    ("ac tonic 9 g", "acheford 9 g tonic"),
+    ("f 10 g tonic then a", "f 10 g then acheford tonic"),
+    ("f 10 g then ach tonic", "f 10 g then acheford tonic"),
+  )
+  expect parse_early(line) is :play(_) and parse_early(line) == parse_early(spelled_out)
+}
+
+// Returns the reply that's due, from the replies to lines that have no lone d or a.
+fn reply_by_the_rules(words: [Str]) -> Text? {
+  var so_far = List<Str>()
+  for at, word in words {
+    is_stray_d = word == "d" and words.get(at - 1) == "8"
+    is_stray_a = word == "a" and words.get(at + 1) == "tonic"
+    if is_stray_d or is_stray_a {
+      // If an unknown word here would be the first mistake, then the stray is.
+      if so_far.last() == "then" { _ = so_far.pop() }
+      first = reply_to(so_far.join(" ") + " stop")
+      if first != Mistake.unknown("stop").advice() { return first }
+      return if is_stray_d { about_d } else { about_a }
+    }
+
+    so_far.push(if word == "d" { "dentdale" } else if word == "a" { "acheford" } else { word })
+  }
+
+  reply_to(so_far.join(" "))
+}
+
+test "in every short line, just the strays are refused, and the first mistake is named" {
+  vocabulary: List<Str> = ["a", "d", "f", "8", "8d", "g", "then", "tonic", "x"]
+  size = each(1..=5)
+  for number in 0..vocabulary.size.pow(size) {
+    words =
+      List.filled_by(size, at => vocabulary[number / vocabulary.size.pow(at) % vocabulary.size])
+    line = words.join(" ")
+    expect (line, reply_to(line)) == (line, reply_by_the_rules(words))
   }
 }

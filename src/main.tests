@@ -60,10 +60,15 @@ const slips: List<(Text, Text)> = [
   ("a 8 g then", "Name next week's town after \"then\"."),
   ("a 8 g then b then c", "Your plan has room for only one bill."),
   ("a 8 g tonic tonic", "Your plan has room for only one tonic."),
+  ("8 d g", "Did you mean Dentdale? Type \"dent\" for the town, or join the d to the price."),
+  (
+    "f 8 g then a tonic",
+    "Did you mean Acheford? Type \"ach\" for the town, or just \"tonic\" for the tonic.",
+  ),
 ]
 
 type Price = Int where 0 <= it <= 20
-type Slip = Int where 0 <= it < 10
+type Slip = Int where 0 <= it < 12
 type Line = plan(Town, Price, Style, sells_tonic: Bool, bill: Town?) | slip(Slip) | look | help
 type Lines = List<Line> where it.size <= 12
 

@@ -28,6 +28,13 @@ grep -q '^Your plan has room for only one bill.$' out
 grep -q '^Your plan has room for only one tonic.$' out
 [ "$(tail -n 7 out)" = "$(tail -n 7 first)" ]
 
+# Nor do 100,000 strays on one line, or one on each of 100,000.
+{ yes 'a tonic' | head -n 100000 | tr '\n' ' '; echo; yes '8 d g' | head -n 100000; cat plans; } \
+  | "$PROGRAM" --seed 7 > out
+[ "$(grep -c '^Did you mean Acheford' out)" = 1 ]
+[ "$(grep -c '^Did you mean Dentdale' out)" = 100000 ]
+[ "$(tail -n 7 out)" = "$(tail -n 7 first)" ]
+
 # A bottle on top of the highest price overflows nothing.
 yes 'dentdale 9223372036854775807 quick tonic' | head -n 12 | "$PROGRAM" --seed 7 > out
 [ "$(grep -c '^You sold no tonic.$' out)" = 12 ]
