@@ -30,7 +30,8 @@ data Model {
   promised: Town? = none,
   bills_kept: List<Bool> = [],  // Whether each earlier week's bill was kept.
   is_tonic_week: Bool = false,
-  bottles: Int = 0,  // How many have been sold all season.
+  bottles: Int = 0,   // How many have been sold all season.
+  too_poor: Int = 0,  // How many customers have had too little left for one.
 }
 
 fn Model.is_doubted(self) -> Bool { @bills_kept.last() == false }
@@ -102,6 +103,7 @@ fn Model.pull(edit self, turn: Int, offer: Offer) {
     @bottles += 1
   }
 
+  if @has_tonic(offer) and @villagers[turn].purse - offer.plan.price < 3 { @too_poor += 1 }
   @villagers[turn].purse -= pence
   @villagers[turn].tooth = :pulled
   edit account = @accounts[Int(offer.barber)]
@@ -161,11 +163,23 @@ fn Model.bill_talk(self, worked_in: Town) -> List<Text> {
 // `before` is the model as the week began.
 fn Model.tonic_talk(self, before: Model) -> List<Text> {
   if not @is_tonic_week { return [] }
-  match @bottles - before.bottles {
-    0 => ["You sold no tonic."]
-    1 => ["You sold 1 bottle of tonic for 3d."]
-    bottles => ["You sold {bottles} bottles of tonic for {3 * bottles}d."]
+  sold = match @bottles - before.bottles {
+    0 => "You sold no tonic."
+    1 => "You sold 1 bottle of tonic for 3d."
+    bottles => "You sold {bottles} bottles of tonic for {3 * bottles}d."
   }
+
+  match @too_poor - before.too_poor {
+    0 => [sold]
+    count => ["{count} of your customers had too little left for a bottle.", sold]
+  }
+}
+
+// Adds up the people whom the news accounts for, as having bought a bottle or gone without.
+fn accounted_for(heard: [Text]) -> Int {
+  heard
+    .filter(line => line.contains(" bottle"))
+    .sum(line => line.words().filter_map(word => word.to_int())[0])
 }
 
 // `before` is the model as the week began.
@@ -295,6 +309,10 @@ test "a whole season agrees with the model" (seed: Int, moves: [Move; 12]) {
     expect unpadded(screens.closing(season)) == model.closing(at + 1)
 
     heard = gossip.lines(news, report)
+    if move.tonic {
+      expect accounted_for(heard) == model.accounts[0].teeth - before.accounts[0].teeth
+    }
+
     bill_talk = before.bill_talk(town)
     expect heard[..bill_talk.size] == bill_talk
 
