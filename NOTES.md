@@ -1,9 +1,7 @@
 # Notes
 
 ## Open questions about the spec
-- What of a customer who can pay for the pull, but not for a bottle as well? The tonic's ticket says
-  that each customer buys one, but rule 2 outranks it. So they have the tooth out and buy no bottle.
-  Turning them away would also keep rule 2, but the ticket has villagers weigh just the pull.
+None.
 
 ## Rules that must always hold
 1. A pulled tooth never aches again, and nobody pays to have it pulled twice.
@@ -25,6 +23,8 @@
 12. Rivals make the same offers that week, whether or not I sell tonic.
 13. A season in which no plan says `tonic` plays exactly as it did before there was a tonic, given
     the same accepted plans.
+14. In a week with the tonic, the bottles sold and the customers with too little left add up to the
+    teeth that I pulled.
 
 ## Other rules that a player would notice
 - The game's `help` gives the numbers for aches, walks, styles, thrift, reputation, bills and the
@@ -73,6 +73,7 @@
 - In a week with the tonic, the week's table shows the seats that the patter left, while the board
   always shows them without it. The patter takes its two hours even if nobody buys.
 - Bottles count in `Took`, `In all` and the closing takings, but not in `Offer`. In a week with the
-  tonic, the news ends with how many were sold and for how much, or that none was.
+  tonic, the news ends with how many were sold and for how much, or that none was. The line before
+  counts the customers who had too little left, those who walked in among them, unless that's none.
 - An empty line shows the towns again. The end of the input closes the season, as `quit` does.
 - Barbers with equal takings share the win.

@@ -53,6 +53,7 @@ for that week alone, and goes with bills, kept or broken. Rivals never sell it.
   who has less than 3d left goes without, since nobody spends more than they have.
 - **Villagers weigh only the price of the pull,** and bottles do nothing to your reputation.
 - **The money counts in your takings,** and the week's news ends with how many bottles you sold.
+  Just before that, it says how many customers had too little left for one, if any did.
 
 ## What's proved
 These hold in any week of any season, whatever you plan. They're about what happens in the game:

@@ -89,9 +89,15 @@ fn town_lines(news: News, report: WeekReport, yours: Offer) -> List<Text> {
 
 fn tonic_lines(report: WeekReport, yours: Offer) -> List<Text> {
   if not yours.plan.sells_tonic { return [] }
-  bottles = report.market.choices.count(choice => choice?.has_bottle == true)
-  if bottles == 0 { return ["You sold no tonic."] }
-  ["You sold {bottles.with_noun("bottle", "bottles")} of tonic for {bottles * pence_per_bottle}d."]
+  sold = bottles_line(market.bottles_sold(report.market.choices))
+  short = market.short_of_a_bottle(report.market.choices)
+  if short == 0 { return [sold] }
+  ["{short} of your customers had too little left for a bottle.", sold]
+}
+
+fn bottles_line(bottles: Size) -> Text {
+  if bottles == 0 { return "You sold no tonic." }
+  "You sold {bottles.with_noun("bottle", "bottles")} of tonic for {bottles * pence_per_bottle}d."
 }
 
 fn tally(edit told: List<Text>, count: Size, words: Str) {

@@ -53,8 +53,29 @@ test "the news ends with the bottles that were sold, which may be fewer than the
     (4, "You sold 4 bottles of tonic for 12d."),
   )
   villagers = List.filled(buyers, throbbing) + [Villager { ..throbbing, purse: 10 }]
-  expect heard(villagers, [with_tonic(offer(:you, 8))])[1..]
-    == ["   {buyers + 1} sat in your chair", line]
+  expect heard(villagers, [with_tonic(offer(:you, 8))])[1..] == [
+    "   {buyers + 1} sat in your chair",
+    "1 of your customers had too little left for a bottle.",
+    line,
+  ]
+}
+
+test "those with too little left for a bottle are your own customers, from any town" {
+  villagers: List<Villager> = [
+    Villager { ..throbbing, purse: 10 },
+    Villager { ..throbbing, purse: 8, home: :bridgework, tooth: :rotting(6) },
+    Villager { ..throbbing, purse: 11 },
+    Villager { ..throbbing, purse: 7 },
+    Villager { ..throbbing, purse: 8, home: :dentdale },
+  ]
+
+  hobs = offer(:hob, 8, town: :dentdale)
+  expect heard(villagers, [with_tonic(offer(:you, 8)), hobs]).last_items(3) == [
+    "1 walked in from elsewhere to see you.",
+    "2 of your customers had too little left for a bottle.",
+    "You sold 1 bottle of tonic for 3d.",
+  ]
+  expect not heard(villagers, [offer(:you, 8), hobs]).any(line => line.contains("bottle"))
 }
 
 test "you hear of an ambush, whether it worked or not" {

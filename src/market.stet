@@ -24,6 +24,17 @@ pub fn customers(choices: [Sale?], offer: Offer) -> Size {
   choices.count(choice => choice?.offer == offer)
 }
 
+pub fn bottles_sold(choices: [Sale?]) -> Size {
+  choices.count(choice => choice?.has_bottle == true)
+}
+
+// Counts the customers who were offered the tonic, but had too little left for it.
+pub fn short_of_a_bottle(choices: [Sale?]) -> Size {
+  choices.count(
+    choice => choice is some(sale) and sale.offer.plan.sells_tonic and not sale.has_bottle
+  )
+}
+
 pub fn takings(sales: [Sale], barber: Barber) -> Int {
   claim result == fees_booked(barber, sales)
 
