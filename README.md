@@ -87,6 +87,8 @@ how your line is understood, and what the screens then show, are only tested.
   believed.
 - Only your own customers buy bottles, and only in a week whose plan has the tonic. Each buys one if
   the pull leaves them 3d or more, and otherwise none. Rivals never offer it.
+- In a week with the tonic, the bottles sold and the customers with too little left add up to the
+  teeth that you pulled.
 
 **Work and takings**
 - Each barber works on just one day a week, and pulls no more teeth than their ride, their style and
@@ -101,7 +103,8 @@ how your line is understood, and what the screens then show, are only tested.
 **Your turns**
 - Each week is played once, on the plan and bill that were read from your latest line. A season is
   never begun again or wound back.
-- A line that's refused never costs a week or closes the season, and no line crashes the parser.
+- A line that's refused never costs a week, posts a bill or closes the season, and no line crashes
+  the parser.
 - Unless it crashes or can't print, the game stops early only if you quit, or if the input ends or
   can't be read.
 

@@ -381,6 +381,33 @@ pub fn posting_changes_nothing(season: Season, plan: Plan, next_town: Town?) -> 
   this == that and billed == silent
 }
 
+// In a week with the tonic, each tooth that you pull is counted once: as a bottle that was sold, or
+// as a customer who had too little left for one.
+pub fn tonic_adds_up(season: Season, plan: Plan) -> Bool {
+  require not season.is_over(), plan.sells_tonic
+  claim result
+
+  var played = copy season
+  report = played.work_week(plan)
+  choices = report.market.choices
+  spec your_day = report.market.offers
+  prove every offer in report.eve.offers { offer.barber != :you and not offer.plan.sells_tonic }
+  prove every offer in your_day { offer.plan.sells_tonic == (offer.barber == :you) }
+  prove every choice in report.eve.choices { choice?.offer.barber != :you }
+  prove every choice in choices {
+    if choice is some(sale) { sale.offer.plan.sells_tonic == (sale.offer.barber == :you) }
+  }
+
+  prove every choice in choices {
+    if choice is some(sale) and sale.has_bottle { sale.offer.barber == :you }
+  }
+
+  prove pulled_by(:you, report.eve.choices) == 0
+  prove market.bottles_sold(choices) + market.short_of_a_bottle(choices) == pulled_by(:you, choices)
+  market.bottles_sold(choices) + market.short_of_a_bottle(choices)
+    == played.teeth(:you) - season.teeth(:you)
+}
+
 // Rivals can't tell two seasons apart unless the board or your route does, so they never learn an
 // earlier price, whether from the sales, a customer's purse or anything else that a Season keeps.
 pub proof fn rivals_know_no_earlier_price(one: Season, another: Season) {
