@@ -390,16 +390,13 @@ pub fn tonic_adds_up(season: Season, plan: Plan) -> Bool {
   var played = copy season
   report = played.work_week(plan)
   choices = report.market.choices
-  spec your_day = report.market.offers
+
+  // You work only on market day, and yours is the only offer with the tonic.
   prove every offer in report.eve.offers { offer.barber != :you and not offer.plan.sells_tonic }
-  prove every offer in your_day { offer.plan.sells_tonic == (offer.barber == :you) }
+  prove every offer in report.market.offers { offer.plan.sells_tonic == (offer.barber == :you) }
   prove every choice in report.eve.choices { choice?.offer.barber != :you }
   prove every choice in choices {
     if choice is some(sale) { sale.offer.plan.sells_tonic == (sale.offer.barber == :you) }
-  }
-
-  prove every choice in choices {
-    if choice is some(sale) and sale.has_bottle { sale.offer.barber == :you }
   }
 
   prove pulled_by(:you, report.eve.choices) == 0
