@@ -1,7 +1,9 @@
 # Notes
 
 ## Open questions about the spec
-None.
+- Is a fixed route with bills meant to be this strong? Staying in Bridgework with `then b`, at `8 g`
+  for nine weeks and `5 q` for three, wins 187 of seasons 0 to 199. The owner asked to keep the
+  rules and the rivals, but had only seen such a route win 98.
 
 ## Rules that must always hold
 1. A pulled tooth never aches again, and nobody pays to have it pulled twice.

@@ -55,6 +55,22 @@ for that week alone, and goes with bills, kept or broken. Rivals never sell it.
 - **The money counts in your takings,** and the week's news ends with how many bottles you sold.
   Just before that, it says how many customers had too little left for one, if any did.
 
+## How a fixed route fares
+Without bills, every fixed route that's been tried loses most seasons, though the tonic helps some
+of them. With bills, a fixed route can win half the time, and at the right prices nearly always,
+though some routes gain nothing.
+
+These are the outright wins in seasons 0 to 199. Each route is ridden over and over, gently for nine
+weeks and quickly for three. Bills announce every next stop, and the tonic is sold every week.
+
+| Route         | Prices       | Neither | Bills | Tonic | Both |
+|---------------|--------------|--------:|------:|------:|-----:|
+| `f`           | `9 g`, `4 q` |       0 |    98 |     5 |  101 |
+| `f a f e`     | `9 g`, `4 q` |      32 |    92 |    56 |  100 |
+| `a b c d e f` | `9 g`, `4 q` |       1 |   104 |     5 |  106 |
+| `f c f d`     | `9 g`, `4 q` |       0 |     0 |     0 |    0 |
+| `b`           | `8 g`, `5 q` |       0 |   187 |     0 |  178 |
+
 ## What's proved
 These hold in any week of any season, whatever you plan. They're about what happens in the game:
 how your line is understood, and what the screens then show, are only tested.
@@ -121,8 +137,11 @@ how your line is understood, and what the screens then show, are only tested.
 - That seasons without the tonic play as they did: 100 from before there were bills, and 100 with
   bills from before there was a tonic (test/run.sh).
 - The villagers that a season starts with, and that a seed repeats it.
-- The rivals' forecasts and prices, and the game's balance: a predictable player seldom wins, and
-  one who dodges the forecast usually does (src/balance.tests, which sells no tonic). Any circuit of
+- The game's balance. Every number in the table of fixed routes is checked (test/balance.sh). With
+  bills, the tonic, both or neither, each route of one or two weeks loses some season at both of the
+  table's pairs of prices, and so do generated routes at generated prices. With neither, a player
+  who dodges the forecast usually wins (src/balance.tests).
+- The rivals' forecasts and prices. Any circuit of
   up to four weeks is forecast after two laps and a week, if the worst aches are elsewhere
   (src/forecast.tests).
 

@@ -57,7 +57,7 @@ fn record_of(route: Route, quick_weeks: Int = 0) -> Record {
   record
 }
 
-test "a player who is easy to forecast is often ambushed, and seldom wins" {
+test "without bills or tonic, one who is easy to forecast is often ambushed, and seldom wins" {
   record = record_of(each(Route.stays, Route.tours, Route.doubles_back))
   expect record.ambushes >= 3 * seasons
   expect record.wins[Int(Barber.you)] <= seasons / 4
@@ -74,4 +74,70 @@ test "a player who dodges the forecast is never ambushed, and usually wins" {
 test "it pays to build a reputation first, and spend it at the end" {
   mixed = record_of(:dodges, quick_weeks: 3).takings
   expect mixed > record_of(:dodges, quick_weeks: each(0, 12)).takings
+}
+
+// A player who never looks at the board. They ride one lap over and over, and work gently for nine
+// weeks and quickly for three.
+data FixedRoute { lap: List<Town>, gentle_price: Int, quick_price: Int }
+
+// Bills announce every next stop, and the tonic is sold every week.
+table Extras | posts_bills: Bool | sells_tonic: Bool {
+  neither    | false             | false
+  bills      | true              | false
+  tonic      | false             | true
+  both       | true              | true
+}
+
+fn FixedRoute.stop(self, week: Int) -> Town { @lap[week % @lap.size] }
+
+// A shared win doesn't count.
+fn FixedRoute.wins(self, extras: Extras, seed: Int) -> Bool {
+  var season = Season.new(seed)
+  for week in 0..12 {
+    plan = Plan {
+      town: @stop(week),
+      price: if week < 9 { @gentle_price } else { @quick_price },
+      style: if week < 9 { :gentle } else { :quick },
+      sells_tonic: extras.sells_tonic,
+    }
+
+    _ = season.play_week(
+      plan,
+      if extras.posts_bills and week < 11 { @stop(week + 1) } else { none },
+    )
+  }
+
+  season.leaders() == [Barber.you]
+}
+
+// test/balance.sh counts the wins of README.md's routes, which would be too slow here.
+fn FixedRoute.is_beatable(self, extras: Extras) -> Bool {
+  for seed in 0..200 {
+    if not @wins(extras, seed) { return true }
+  }
+
+  false
+}
+
+test "no lap of one or two weeks is unbeatable, with bills, the tonic, both or neither" {
+  set_time_limit(120s)
+  var lap = List<Town>()
+  for _ in 0..each(1, 2) { lap.push(each(Town.all)) }
+  (gentle_price, quick_price) = each((9, 4), (8, 5))
+  for extras in Extras.all {
+    expect FixedRoute { lap, gentle_price, quick_price }.is_beatable(extras)
+  }
+}
+
+type Price = Int where 3 <= it <= 12
+
+test "nor is a route of any length, at other prices" (
+  stops: [Town; 12],
+  gentle_price: Price,
+  quick_price: Price,
+) {
+  set_time_limit(120s)
+  for extras in Extras.all {
+    expect FixedRoute { lap: stops, gentle_price, quick_price }.is_beatable(extras)
+  }
 }
