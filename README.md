@@ -55,6 +55,17 @@ for that week alone, and goes with bills, kept or broken. Rivals never sell it.
 - **The money counts in your takings,** and the week's news ends with how many bottles you sold.
   Just before that, it says how many customers had too little left for one, if any did.
 
+## When a circuit is forecast
+Rivals can only guess. Once you've ridden two laps and a week of a circuit, they expect you at its
+next stop, so long as all of these hold:
+- The circuit takes four weeks or fewer, and you've ridden it since week 1.
+- In none of the last three weeks did you ride to the town that ached most as you set out.
+- No believed bill names this week, since they'd go by that.
+
+A circuit that begins later has no such promise, since your earlier weeks can mislead them even
+after three laps. In season 27, `e e e c a e e c a e e` at `9 g` is a circuit from week 2, yet in
+week 11 Doctor Fox hurries to Crownhill. And a rival who expects you may still not slip in.
+
 ## How a fixed route fares
 Without bills, every fixed route that's been tried loses most seasons, though the tonic helps some
 of them. With bills, a fixed route can win half the time, and at the right prices nearly always,
@@ -141,8 +152,8 @@ how your line is understood, and what the screens then show, are only tested.
   bills, the tonic, both or neither, each route of one or two weeks loses some season at both of the
   table's pairs of prices, and so do generated routes at generated prices. With neither, a player
   who dodges the forecast usually wins (src/balance.tests).
-- The rivals' forecasts and prices. Any circuit of
-  up to four weeks is forecast after two laps and a week, if the worst aches are elsewhere
+- The rivals' forecasts and prices. The promise about circuits is tried on every one of them with
+  the worst aches in one other town, and on generated ones with aches that move
   (src/forecast.tests).
 
 Outside the parser, freedom from crashes isn't proved, and the proofs are about calls that return.

@@ -29,7 +29,7 @@ test "a circuit that passes through a town twice is forecast" {
 }
 
 // These are all the circuits that fit into a season three times. The aches are worst elsewhere.
-test "any circuit of up to four weeks is forecast, after two laps and a week" {
+test "any circuit of up to four weeks from week 1 is forecast, after two laps and a week" {
   var lap = ""
   for _ in 0..each(1..=4) { lap.add(each(Town.all).name[..1]) }
   sorest = Town.all.first_where(town => not lap.contains(town.name[..1]))
@@ -41,6 +41,37 @@ test "any circuit of up to four weeks is forecast, after two laps and a week" {
     expect forecast?.town == rides[weeks].to
     expect (forecast?.confidence else 0) >= 3  // This is enough for Doctor Fox.
   }
+}
+
+type Lap = List<Town> where 1 <= it.size <= 4
+
+test "so it is wherever the aches are, unless you've lately gone to the worst" (
+  lap: Lap,
+  sorest: [Town; 12],
+) {
+  rides = List.filled_by(12, at => Ride {
+    from: if at == 0 { :acheford } else { lap[(at - 1) % lap.size] },
+    to: lap[at % lap.size],
+    sorest: sorest[at],
+  })
+
+  for weeks in 2 * lap.size + 1..12 {
+    if rides[weeks - 3..weeks].any(ride => ride.to == ride.sorest) { continue }
+    expect next_town(rides[..weeks], sorest[weeks])?.town == rides[weeks].to
+  }
+}
+
+test "a circuit may be missed if it has just taken you to the worst aches" {
+  var rides = rides_along("aeeceece")
+  expect next_town(rides, :fangfoss)?.town == :eyetooth
+  for edit ride in rides { ride.sorest = ride.to }
+  expect next_town(rides, :fangfoss)?.town == :fangfoss
+}
+
+// The player sets out from Acheford, so each route has an "a" before week 1.
+test "a circuit that begins after week 1 may be missed, even after three laps" {
+  expect next_town(rides_along("aeeecaeecae", :bridgework), :bridgework)?.town == :crownhill
+  expect next_town(rides_along("afafaefafafa", :bridgework), :bridgework)?.town == :eyetooth
 }
 
 test "a player who follows the aches is expected where they're worst" {
