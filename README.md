@@ -143,6 +143,8 @@ how your line is understood, and what the screens then show, are only tested.
 - The screens' layout, the help and the news of an ambush, by examples. Generated sessions of plans
   and mistakes get the right screens in the right order (src/main.tests), and the sessions in
   src/sessions/ are matched in full.
+- That a plan in everyday words is played as it was meant or refused, on generated wordings, and
+  that only the two forms above are refused as a stray `d` or `a` (src/commands.tests).
 - That rivals allow for the 3d when they price, and pay no heed to a doubted bill
   (src/rivals.tests).
 - That seasons without the tonic play as they did: 100 from before there were bills, and 100 with
