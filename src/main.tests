@@ -125,8 +125,9 @@ test "each sample session is played just as it's written" with scenarios {
   lines = session.lines()
   typed = lines.filter_map(line => line.strip_prefix("> "))
   printed = lines[1..].filter(line => not line.starts_with("> "))
+  input = typed.join("\n") + each("\n", "")  // The last line counts even if it isn't ended.
   with_game(() => {
-    result = run_command(lines[0].trim_prefix("$ barbers "), input: typed.join("\n") + "\n")
+    result = run_command(lines[0].trim_prefix("$ barbers "), input: input)
     expect result.exit_code == 0 and result.stderr == ""
     expect result.stdout == printed.join("\n") + "\n"
   })
@@ -167,5 +168,8 @@ test "each question is printed before its answer is read" with scenarios {
 }
 
 test "a bad seed is refused" with scenarios {
-  with_game(() => { expect run_command("--seed soon").exit_code == 2 })
+  with_game(() => {
+    result = run_command("--seed soon")
+    expect result.exit_code == 2 and result.stdout == "" and result.stderr.contains("seed")
+  })
 }
