@@ -1,6 +1,7 @@
 // Plays whole seasons with simple strategies, to check that the game rewards what it should.
 import ./news { News }
 import ./offers { Barber, Plan, Style, trust }
+import ./ranking
 import ./season { Season }
 import ./towns { Town }
 import ./villagers { Ache }
@@ -51,7 +52,7 @@ fn record_of(route: Route, quick_weeks: Int = 0) -> Record {
     }
 
     record.takings += season.takings(:you)
-    for barber in season.leaders() { record.wins[Int(barber)] += 1 }
+    for barber in ranking.leaders(season) { record.wins[Int(barber)] += 1 }
   }
 
   record
@@ -107,7 +108,7 @@ fn FixedRoute.wins(self, extras: Extras, seed: Int) -> Bool {
     )
   }
 
-  season.leaders() == [Barber.you]
+  ranking.leaders(season) == [Barber.you]
 }
 
 // test/balance.sh counts the wins of README.md's routes, which would be too slow here.

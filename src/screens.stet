@@ -4,6 +4,7 @@ import ./bills { Bill }
 import ./market
 import ./news { News }
 import ./offers { Barber, Day, Style, seats_after, trust }
+import ./ranking
 import ./season { DayReport, Season, WeekReport, weeks_in_season }
 import ./towns { Town }
 import ./villagers { Ache }
@@ -87,7 +88,7 @@ pub fn week(report: WeekReport, season: Season) -> Text {
 
 pub fn closing(season: Season) -> Text {
   var rows: List<List<Text>> = [["Barber", "Teeth", "Repute", "Takings"]]
-  for barber in season.ranking() {
+  for barber in ranking.by_takings(season) {
     rows.push([
       barber.title,
       "{season.teeth(barber)}",
@@ -112,7 +113,7 @@ fn verdict(season: Season) -> Text {
   claim (result == "Widow Clove wins the season.") == has_won(:widow, season)
   claim (result == "Hasty Hob wins the season.") == has_won(:hob, season)
 
-  winners = season.leaders()
+  winners = ranking.leaders(season)
   match winners[..] {
     [:you] => "You win the season!"
     [winner] => "{winner.title} wins the season."
@@ -121,5 +122,5 @@ fn verdict(season: Season) -> Text {
 }
 
 spec fn has_won(barber: Barber, season: Season) -> Bool {
-  Barber.all.all(other => other == barber or season.outearned(barber, other))
+  Barber.all.all(other => other == barber or ranking.outearned(season, barber, other))
 }

@@ -124,28 +124,6 @@ pub fn Season.takings(self, barber: Barber) -> Int {
   market.takings(@sales, barber)
 }
 
-pub spec fn Season.outearned(self, barber: Barber, other: Barber) -> Bool {
-  fees_booked(barber, @sales) > fees_booked(other, @sales)
-}
-
-// Returns all the barbers, from the highest takings to the lowest.
-pub fn Season.ranking(self) -> List<Barber> {
-  claim is_permutation(result, Barber.all)
-  claim every at in 1..result.size { not @outearned(result[at], result[at - 1]) }
-
-  Barber.all.sorted_by(barber => -@takings(barber))
-}
-
-// Returns the barbers whom nobody has outearned.
-pub fn Season.leaders(self) -> List<Barber> {
-  claim every barber: Barber {
-    result.count_of(barber)
-      == if Barber.all.any(other => @outearned(other, barber)) { 0 } else { 1 }
-  }
-
-  Barber.all.filter(barber => Barber.all.all(other => @takings(other) <= @takings(barber)))
-}
-
 // The rivals' offers for the coming week. They're settled before the player has a plan.
 fn Season.rival_offers(self) -> List<Offer> {
   require not @is_over()
