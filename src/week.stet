@@ -1,0 +1,216 @@
+// How a week is played. This is a part of season, since nothing else may change a Season.
+part of season
+
+// What happened on one day. `villagers` are as they were that morning.
+pub data DayReport { offers: List<Offer>, villagers: List<Villager>, choices: Choices }
+pub data WeekReport { eve: DayReport, market: DayReport }
+
+// `next_town` is where you post bills for the following week, if anywhere.
+pub fn Season.play_week(edit self, plan: Plan, next_town: Town? = none) -> WeekReport {
+  require not @is_over()
+  require next_town is none or @weeks_left() > 0
+  claim @weeks_played == old @weeks_played + 1
+
+  // The bill names just the next week, and is believed unless the latest one was broken.
+  claim @your_bill?.town == next_town
+  claim if @your_bill is some(bill) { bill.is_believed == @is_word_good }
+
+  report = @work_week(plan)
+  @your_bill = next_town.map(town => Bill { town, is_believed: @is_word_good })
+  report
+}
+
+// Plays all of the week but the posting, so that next week's bill can have no part in it.
+fn Season.work_week(edit self, plan: Plan) -> WeekReport {
+  require not @is_over()
+
+  // Yours is the first offer on market day, and all the others were settled beforehand.
+  claim result.market.offers.first() is some(yours) and yours.barber == :you and yours.plan == plan
+  claim result.market.offers[1..] == on_day((old self).rival_offers(), :market)
+  claim result.eve.offers == on_day((old self).rival_offers(), :eve)
+
+  // Every barber works on just one of the two days.
+  claim every barber: Barber {
+    offers_by(result.eve.offers, barber) + offers_by(result.market.offers, barber) == 1
+  }
+
+  // At most one rival slips in, and only in the town that's forecast. The rest wait for market day.
+  claim result.eve.offers.size <= 1 and result.market.offers.all(offer => offer.day == :market)
+  claim every offer in result.eve.offers {
+    offer.day == :eve and offer.plan.town == (old self).news().forecast()?.town
+  }
+
+  // On both days, each villager takes the best of all that day's offers, or waits. A bill only
+  // makes its town hold out if it's believed, and only on the eve.
+  claim @weeks_played == old @weeks_played + 1
+  spec believed = if old @your_bill is some(bill) and bill.is_believed { bill.town } else { none }
+  claim is_fair(result.eve, Outlook { weeks_left: 12 - @weeks_played, awaiting_you: believed })
+  claim is_fair(result.market, Outlook { weeks_left: 12 - @weeks_played, awaiting_you: none })
+
+  // The report is what happened: each day begins where the last ended, and only a choice changes a
+  // purse or pulls a tooth.
+  claim result.eve.villagers == old @villagers and result.market.villagers.size == @villagers.size
+  claim every at, villager in old @villagers {
+    is_outcome(villager, result.eve.choices[at], result.market.villagers[at])
+  }
+
+  claim every at, villager in result.market.villagers {
+    match result.market.choices[at] {
+      none => is_week_older(villager, @villagers[at])
+      some(sale) => is_outcome(villager, sale, @villagers[at])
+    }
+  }
+
+  // Each fee and each tooth is credited to the barber whom the villager chose.
+  spec choices = result.eve.choices + result.market.choices
+  claim every barber: Barber {
+    fees_booked(barber, @sales) == fees_booked(barber, old @sales) + paid_to(barber, choices)
+      and teeth_booked(barber, @sales)
+        == teeth_booked(barber, old @sales) + pulled_by(barber, choices)
+  }
+
+  // Bottles are sold only to your own customers, and only if this week's plan says so.
+  claim every choice in choices {
+    if choice is some(sale) and sale.has_bottle { sale.offer.barber == :you and plan.sells_tonic }
+  }
+
+  // No barber pulls more teeth than the day has time for. Only their work moves their name, or a
+  // bill that you break.
+  claim every offer in result.eve.offers + result.market.offers {
+    teeth = pulled_by(offer.barber, choices)
+    bill = if offer.barber == :you { old @your_bill } else { none }
+    is_made_from(standing_to_work((old self).standing(offer.barber), bill, offer.plan.town), offer)
+      and teeth <= offer.seats
+      and is_left_by(offer, teeth, @standing(offer.barber))
+  }
+
+  // The walk is cheaper only to your chair, and just when you work where you promised.
+  spec is_kept = (old @your_bill)?.town == plan.town
+  claim every offer in result.eve.offers + result.market.offers {
+    offer.is_as_promised == (offer.barber == :you and is_kept)
+  }
+
+  // This week's bill is kept or broken, and then it's gone.
+  claim @your_bill is none
+  claim @is_word_good == if old @your_bill is none { old @is_word_good } else { is_kept }
+
+  // A believed bill never draws an ambush to any other town.
+  claim every offer in result.eve.offers { believed is none or offer.plan.town == believed }
+
+  // All that's remembered of your route is where you rode, and where the aches were worst.
+  claim @your_rides
+    == old @your_rides + [
+      Ride {
+        from: (old self).standing(:you).town,
+        to: plan.town,
+        sorest: (old self).news().sorest_town(),
+      },
+    ]
+
+  news = @news()
+  theirs = @rival_offers()
+  proof days_divide(theirs)
+  var your_offer = Visit { barber: :you, plan, day: :market }.offer(@standing(:you))
+  if @your_bill.take() is some(bill) {
+    your_offer = bill.settle(your_offer)
+    @is_word_good = bill.is_kept_by(plan)
+  }
+
+  ride = Ride { from: @standing(:you).town, to: plan.town, sorest: news.sorest_town() }
+  eve = @work(on_day(theirs, :eve), news.outlook(:eve))
+  market = @work([your_offer] + on_day(theirs, :market), news.outlook(:market))
+  proof each_works_once(eve.offers, market.offers)
+  for edit villager in @villagers { villager.rot(1) }
+  @your_rides.push(ride)
+  @weeks_played += 1
+  WeekReport { eve, market }
+}
+
+fn Season.work(edit self, take offers: List<Offer>, outlook: Outlook) -> DayReport {
+  claim result.offers == old offers and result.villagers == old @villagers
+  claim is_fair(result, outlook)
+  claim every at, villager in old @villagers {
+    is_outcome(villager, result.choices[at], @villagers[at])
+  }
+
+  claim every barber: Barber {
+    fees_booked(barber, @sales) == fees_booked(barber, old @sales) + paid_to(barber, result.choices)
+      and teeth_booked(barber, @sales)
+        == teeth_booked(barber, old @sales) + pulled_by(barber, result.choices)
+  }
+
+  claim every barber: Barber {
+    if is_absent(barber, old offers) {
+      pulled_by(barber, result.choices) == 0
+        and @standings[Int(barber)] == (old @standings)[Int(barber)]
+    }
+  }
+
+  claim every offer in old offers {
+    teeth = pulled_by(offer.barber, result.choices)
+    if is_sole(offer, old offers) {
+      teeth <= offer.seats and is_left_by(offer, teeth, @standings[Int(offer.barber)])
+    }
+  }
+
+  villagers = copy @villagers
+  choices = market.trade(edit @villagers, offers, outlook)
+  @sales.append(market.sales(choices))
+  proof customers_are_the_barbers(offers, choices)
+  for at, offer in offers {
+    invariant @standings.size == 4
+
+    invariant every done in offers[..at] {
+      if is_sole(done, offers) {
+        is_left_by(done, pulled_by(done.barber, choices), @standings[Int(done.barber)])
+      }
+    }
+
+    teeth = market.customers(choices, offer)
+    @standings[Int(offer.barber)] = Standing {
+      town: offer.plan.town,
+      reputation: reputation_after(offer.reputation, offer.plan.style, teeth),
+    }
+  }
+
+  DayReport { offers, villagers, choices }
+}
+
+// The rivals' offers for the coming week. They're settled before the player has a plan.
+fn Season.rival_offers(self) -> List<Offer> {
+  require not @is_over()
+  claim every barber: Barber {
+    offers_by(result, barber) == if barber == :you { 0 } else { 1 }
+  }
+
+  claim result.count(offer => offer.day == :eve) <= 1
+  claim every offer in result {
+    offer.day == :market or offer.plan.town == @news().forecast()?.town
+  }
+
+  claim every offer in result { is_made_from(@standing(offer.barber), offer) }
+  claim every offer in result { not offer.is_as_promised and not offer.plan.sells_tonic }
+
+  rivals.visits(@news()).map(visit => visit.offer(@standing(visit.barber)))
+}
+
+fn on_day(offers: [Offer], day: Day) -> List<Offer> { offers.filter(offer => offer.day == day) }
+
+// The rest are terms for the claims above, and never run.
+
+spec fn is_fair(day: DayReport, outlook: Outlook) -> Bool {
+  all_chose_best(day.villagers, day.offers, outlook, day.choices)
+}
+
+spec fn offers_by(offers: [Offer], barber: Barber) -> Int {
+  offers.count(offer => offer.barber == barber)
+}
+
+spec fn is_absent(barber: Barber, offers: [Offer]) -> Bool {
+  every offer in offers { offer.barber != barber }
+}
+
+// Says that the offer's barber has made no other.
+spec fn is_sole(offer: Offer, offers: [Offer]) -> Bool {
+  every other in offers { other.barber != offer.barber or other == offer }
+}
