@@ -242,10 +242,10 @@ fn Model.fate(self, villager: Villager, taken: Offer?, yours: Offer, week: Int) 
 
 // The model is as the week began.
 fn Model.town_talk(self, report: WeekReport, week: Int) -> List<Text> {
-  yours = report.market.offers[0]
+  yours = report.market_day.offers[0]
   var counts = [0; 8], walkers = 0
   for at, villager in @villagers {
-    taken = report.eve.choices[at]?.offer else report.market.choices[at]?.offer
+    taken = report.eve.choices[at]?.offer else report.market_day.choices[at]?.offer
     if villager.home != yours.plan.town {
       if taken == yours { walkers += 1 }
     } else if relief(villager) > 0 {
@@ -283,12 +283,12 @@ test "a whole season agrees with the model" (seed: Int, moves: [Move; 12]) {
     bill = if at < 11 { move.bill } else { none }
     plan = Plan { town, price: move.price, style: move.style, sells_tonic: move.tonic }
     report = season.play_week(plan, bill)
-    offers = report.eve.offers + report.market.offers
+    offers = report.eve.offers + report.market_day.offers
     expect offers.map(offer => Int(offer.barber)).sorted() == [0, 1, 2, 3]
     expect report.eve.offers.size <= 1
 
     model.check_day(report.eve, at + 1)
-    model.check_day(report.market, at + 1)
+    model.check_day(report.market_day, at + 1)
     if model.promised is some(promised) { model.bills_kept.push(promised == town) }
     model.promised = bill
     for edit villager in model.villagers {

@@ -29,7 +29,7 @@ fn excuse(villager: Villager, yours: Offer, outlook: Outlook) -> Excuse {
 
 // `news` is from the start of the week.
 pub fn lines(news: News, report: WeekReport) -> List<Text> {
-  yours = report.market.offers[0]
+  yours = report.market_day.offers[0]
   bill_lines(news, yours)
     + ambush_lines(news, report, yours)
     + town_lines(news, report, yours)
@@ -60,7 +60,7 @@ fn town_lines(news: News, report: WeekReport, yours: Offer) -> List<Text> {
   var served_by = List<Barber>(), excuses = List<Excuse>()
   for at, villager in report.eve.villagers {
     if villager.home != yours.plan.town or not villager.is_aching() { continue }
-    match report.eve.choices[at] else report.market.choices[at] {
+    match report.eve.choices[at] else report.market_day.choices[at] {
       some(sale) => served_by.push(sale.offer.barber)
       none => excuses.push(excuse(villager, yours, news.outlook(:market)))
     }
@@ -82,15 +82,15 @@ fn town_lines(news: News, report: WeekReport, yours: Offer) -> List<Text> {
   }
 
   locals = served_by.count(each => each == :you)
-  walkers = market.customers(report.market.choices, yours) - locals
+  walkers = market.customers(report.market_day.choices, yours) - locals
   if walkers > 0 { told.push("{walkers} walked in from elsewhere to see you.") }
   told
 }
 
 fn tonic_lines(report: WeekReport, yours: Offer) -> List<Text> {
   if not yours.plan.sells_tonic { return [] }
-  sold = bottles_line(market.bottles_sold(report.market.choices))
-  short = market.short_of_a_bottle(report.market.choices)
+  sold = bottles_line(market.bottles_sold(report.market_day.choices))
+  short = market.short_of_a_bottle(report.market_day.choices)
   if short == 0 { return [sold] }
   ["{short} of your customers had too little left for a bottle.", sold]
 }

@@ -14,7 +14,7 @@ fn day(edit villagers: List<Villager>, take offers: List<Offer>) -> DayReport {
 fn heard(take villagers: List<Villager>, market_offers: List<Offer>) -> List<Text> {
   news = Season.among(villagers).news()
   eve = day(edit villagers, [])
-  lines(news, WeekReport { eve, market: day(edit villagers, market_offers) })
+  lines(news, WeekReport { eve, market_day: day(edit villagers, market_offers) })
 }
 
 test "everyone who ached in your town is accounted for" {
@@ -116,7 +116,7 @@ test "the word about you names the habit that gave you away" {
   var nobody = List<Villager>()
   report = WeekReport {
     eve: day(edit nobody, [Offer { ..offer(:widow, 8), day: :eve }]),
-    market: day(edit nobody, [offer(:you, 8)]),
+    market_day: day(edit nobody, [offer(:you, 8)]),
   }
 
   expect lines(news, report)[..2]
@@ -135,7 +135,7 @@ test "the news begins with your word, and blames your bills only if they were be
   var nobody = List<Villager>()
   report = WeekReport {
     eve: day(edit nobody, [Offer { ..offer(:widow, 8), day: :eve }]),
-    market: day(edit nobody, [offer(:you, 8)]),
+    market_day: day(edit nobody, [offer(:you, 8)]),
   }
 
   expect lines(news, report)[..3] == [

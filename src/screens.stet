@@ -66,7 +66,7 @@ pub fn week(report: WeekReport, season: Season) -> Text {
   var rows: List<List<Text>> = [
     ["Barber", "Town", "Day", "Offer", "Teeth", "Took", "In all", "Repute"],
   ]
-  for day in [report.eve, report.market] {
+  for day in [report.eve, report.market_day] {
     sales = market.sales(day.choices)
     for offer in day.offers {
       teeth = market.customers(day.choices, offer)

@@ -37,16 +37,15 @@ pub type Season {
   claim every method {
     @opening_money == old @opening_money
       and @villagers.size == (old @villagers).size
-      and every at, before in old @villagers { may_become(before, @villagers[at]) }
+      and every at, before in old @villagers {
+        after = @villagers[at]
+        if before.tooth == :pulled {
+          after == before and not after.is_aching()
+        } else {
+          0 <= after.purse <= before.purse
+        }
+      }
   }
-
-spec fn may_become(before: Villager, after: Villager) -> Bool {
-  if before.tooth == :pulled {
-    after == before and not after.is_aching()
-  } else {
-    0 <= after.purse <= before.purse
-  }
-}
 
 pub fn Season.new(seed: Int) -> Season {
   // Nobody has takings until a villager has paid them.

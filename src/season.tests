@@ -58,7 +58,7 @@ test "what you charged makes no difference to the rivals, if the same villagers 
     expect free.news() == dear.news()
     this = free.play_week(plan)
     that = dear.play_week(plan)
-    expect this.eve.offers + this.market.offers == that.eve.offers + that.market.offers
+    expect this.eve.offers + this.market_day.offers == that.eve.offers + that.market_day.offers
   }
 }
 
@@ -82,7 +82,7 @@ test "each broken bill costs 5 points, once, down to 0" {
   var season = Season.among([])
   for left in [15, 10, 5, 0, 0] {
     _ = season.play_week(idle_in(:acheford), :crownhill)
-    expect season.play_week(idle_in(:acheford)).market.offers[0].reputation == left
+    expect season.play_week(idle_in(:acheford)).market_day.offers[0].reputation == left
     expect season.standing(:you).reputation == left
   }
 }
@@ -122,6 +122,6 @@ test "the tonic adds to your takings for its own week, and not to your reputatio
   _ = season.play_week(Plan { ..plan, sells_tonic: true })
   expect season.takings(:you) == 16 and season.standing(:you).reputation == 24
 
-  expect season.play_week(plan).market.offers[0].seats == 5
+  expect season.play_week(plan).market_day.offers[0].seats == 5
   expect season.takings(:you) == 21 and season.standing(:you).reputation == 29
 }

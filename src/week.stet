@@ -3,9 +3,10 @@ part of season
 
 // What happened on one day. `villagers` are as they were that morning.
 pub data DayReport { offers: List<Offer>, villagers: List<Villager>, choices: Choices }
-pub data WeekReport { eve: DayReport, market: DayReport }
+pub data WeekReport { eve: DayReport, market_day: DayReport }
 
-// `next_town` is where you post bills for the following week, if anywhere.
+// Plays a whole week: both days' work, and then the posting of any bill for next week, in
+// `next_town`.
 pub fn Season.play_week(edit self, plan: Plan, next_town: Town? = none) -> WeekReport {
   require not @is_over()
   require next_town is none or @weeks_left() > 0
@@ -15,68 +16,82 @@ pub fn Season.play_week(edit self, plan: Plan, next_town: Town? = none) -> WeekR
   claim @your_bill?.town == next_town
   claim if @your_bill is some(bill) { bill.is_believed == @is_word_good }
 
-  report = @work_week(plan)
+  report = @work_both_days(plan)
   @your_bill = next_town.map(town => Bill { town, is_believed: @is_word_good })
   report
 }
 
-// Plays all of the week but the posting, so that next week's bill can have no part in it.
-fn Season.work_week(edit self, plan: Plan) -> WeekReport {
+// Works the eve and market day, and ends the week. This isn't told of next week's bill, so that the
+// bill can have no part in it.
+fn Season.work_both_days(edit self, plan: Plan) -> WeekReport {
   require not @is_over()
+  spec all_offers = result.eve.offers + result.market_day.offers
+  spec choices = result.eve.choices + result.market_day.choices
+  claim @weeks_played == old @weeks_played + 1
 
-  // Yours is the first offer on market day, and all the others were settled beforehand.
-  claim result.market.offers.first() is some(yours) and yours.barber == :you and yours.plan == plan
-  claim result.market.offers[1..] == on_day((old self).rival_offers(), :market)
+  // Offers. Yours is the first on market day, and all the others were settled beforehand. Every
+  // barber works on just one of the two days.
+  claim result.market_day.offers.first() is some(yours)
+    and yours.barber == :you
+    and yours.plan == plan
+  claim result.market_day.offers[1..] == on_day((old self).rival_offers(), :market)
   claim result.eve.offers == on_day((old self).rival_offers(), :eve)
-
-  // Every barber works on just one of the two days.
   claim every barber: Barber {
-    offers_by(result.eve.offers, barber) + offers_by(result.market.offers, barber) == 1
+    offers_by(result.eve.offers, barber) + offers_by(result.market_day.offers, barber) == 1
   }
 
-  // At most one rival slips in, and only in the town that's forecast. The rest wait for market day.
-  claim result.eve.offers.size <= 1 and result.market.offers.all(offer => offer.day == :market)
+  // Bills. This week's is kept or broken, and then it's gone. The walk is cheaper only to your
+  // chair, and just when you work where you promised.
+  spec believed = if old @your_bill is some(bill) and bill.is_believed { bill.town } else { none }
+  spec is_kept = (old @your_bill)?.town == plan.town
+  claim @your_bill is none
+  claim @is_word_good == if old @your_bill is none { old @is_word_good } else { is_kept }
+  claim every offer in all_offers { offer.is_as_promised == (offer.barber == :you and is_kept) }
+
+  // Ambushes. At most one rival slips in, and the rest wait for market day. It's only in the town
+  // that's forecast, and never in any other than a believed bill's.
+  claim result.eve.offers.size <= 1 and result.market_day.offers.all(offer => offer.day == :market)
   claim every offer in result.eve.offers {
     offer.day == :eve and offer.plan.town == (old self).news().forecast()?.town
   }
 
-  // On both days, each villager takes the best of all that day's offers, or waits. A bill only
-  // makes its town hold out if it's believed, and only on the eve.
-  claim @weeks_played == old @weeks_played + 1
-  spec believed = if old @your_bill is some(bill) and bill.is_believed { bill.town } else { none }
-  claim is_fair(result.eve, Outlook { weeks_left: 12 - @weeks_played, awaiting_you: believed })
-  claim is_fair(result.market, Outlook { weeks_left: 12 - @weeks_played, awaiting_you: none })
+  claim every offer in result.eve.offers { believed is none or offer.plan.town == believed }
 
-  // The report is what happened: each day begins where the last ended, and only a choice changes a
-  // purse or pulls a tooth.
-  claim result.eve.villagers == old @villagers and result.market.villagers.size == @villagers.size
+  // Choices. On both days, each villager takes the best of all that day's offers, or waits. A bill
+  // only makes its town hold out if it's believed, and only on the eve.
+  claim is_fair(result.eve, Outlook { weeks_left: 12 - @weeks_played, awaiting_you: believed })
+  claim is_fair(result.market_day, Outlook { weeks_left: 12 - @weeks_played, awaiting_you: none })
+
+  // Purses and teeth. The report is what happened: each day begins where the last ended, and only a
+  // choice changes a purse or pulls a tooth.
+  claim result.eve.villagers == old @villagers
+    and result.market_day.villagers.size == @villagers.size
   claim every at, villager in old @villagers {
-    is_outcome(villager, result.eve.choices[at], result.market.villagers[at])
+    is_outcome(villager, result.eve.choices[at], result.market_day.villagers[at])
   }
 
-  claim every at, villager in result.market.villagers {
-    match result.market.choices[at] {
+  claim every at, villager in result.market_day.villagers {
+    match result.market_day.choices[at] {
       none => is_week_older(villager, @villagers[at])
       some(sale) => is_outcome(villager, sale, @villagers[at])
     }
   }
 
-  // Each fee and each tooth is credited to the barber whom the villager chose.
-  spec choices = result.eve.choices + result.market.choices
+  // Takings. Each penny and each tooth is credited to the barber whom the villager chose. Bottles
+  // are sold only to your own customers, and only if this week's plan says so.
   claim every barber: Barber {
     fees_booked(barber, @sales) == fees_booked(barber, old @sales) + paid_to(barber, choices)
       and teeth_booked(barber, @sales)
         == teeth_booked(barber, old @sales) + pulled_by(barber, choices)
   }
 
-  // Bottles are sold only to your own customers, and only if this week's plan says so.
   claim every choice in choices {
     if choice is some(sale) and sale.has_bottle { sale.offer.barber == :you and plan.sells_tonic }
   }
 
-  // No barber pulls more teeth than the day has time for. Only their work moves their name, or a
-  // bill that you break.
-  claim every offer in result.eve.offers + result.market.offers {
+  // Seats and reputations. No barber pulls more teeth than the day has time for. Only their work
+  // moves their name, or a bill that you break.
+  claim every offer in all_offers {
     teeth = pulled_by(offer.barber, choices)
     bill = if offer.barber == :you { old @your_bill } else { none }
     is_made_from(standing_to_work((old self).standing(offer.barber), bill, offer.plan.town), offer)
@@ -84,20 +99,7 @@ fn Season.work_week(edit self, plan: Plan) -> WeekReport {
       and is_left_by(offer, teeth, @standing(offer.barber))
   }
 
-  // The walk is cheaper only to your chair, and just when you work where you promised.
-  spec is_kept = (old @your_bill)?.town == plan.town
-  claim every offer in result.eve.offers + result.market.offers {
-    offer.is_as_promised == (offer.barber == :you and is_kept)
-  }
-
-  // This week's bill is kept or broken, and then it's gone.
-  claim @your_bill is none
-  claim @is_word_good == if old @your_bill is none { old @is_word_good } else { is_kept }
-
-  // A believed bill never draws an ambush to any other town.
-  claim every offer in result.eve.offers { believed is none or offer.plan.town == believed }
-
-  // All that's remembered of your route is where you rode, and where the aches were worst.
+  // Your route. All that's remembered of it is where you rode, and where the aches were worst.
   claim @your_rides
     == old @your_rides + [
       Ride {
@@ -117,16 +119,18 @@ fn Season.work_week(edit self, plan: Plan) -> WeekReport {
   }
 
   ride = Ride { from: @standing(:you).town, to: plan.town, sorest: news.sorest_town() }
-  eve = @work(on_day(theirs, :eve), news.outlook(:eve))
-  market = @work([your_offer] + on_day(theirs, :market), news.outlook(:market))
-  proof each_works_once(eve.offers, market.offers)
+  eve = @work_one_day(on_day(theirs, :eve), news.outlook(:eve))
+  market_day = @work_one_day([your_offer] + on_day(theirs, :market), news.outlook(:market))
+  proof each_works_once(eve.offers, market_day.offers)
   for edit villager in @villagers { villager.rot(1) }
   @your_rides.push(ride)
   @weeks_played += 1
-  WeekReport { eve, market }
+  WeekReport { eve, market_day }
 }
 
-fn Season.work(edit self, take offers: List<Offer>, outlook: Outlook) -> DayReport {
+// Lets the villagers choose among one day's offers, and records the sales and where each of those
+// barbers now stands.
+fn Season.work_one_day(edit self, take offers: List<Offer>, outlook: Outlook) -> DayReport {
   claim result.offers == old offers and result.villagers == old @villagers
   claim is_fair(result, outlook)
   claim every at, villager in old @villagers {

@@ -17,18 +17,18 @@ pub fn rivals_ignore_your_plan(season: Season, one: Plan, another: Plan, next_to
   var first = copy season, second = copy season
   this = first.play_week(one, next_town)
   that = second.play_week(another)
-  this.eve.offers == that.eve.offers and this.market.offers[1..] == that.market.offers[1..]
+  this.eve.offers == that.eve.offers and this.market_day.offers[1..] == that.market_day.offers[1..]
 }
 
-// A week is just what `work_week` makes it, whatever you post, and posting leaves nothing behind
-// but the bill.
+// A week is just what `work_both_days` makes it, whatever you post, and posting leaves nothing
+// behind but the bill.
 pub fn posting_changes_nothing(season: Season, plan: Plan, next_town: Town?) -> Bool {
   require not season.is_over()
   claim result
 
   var billed = copy season, silent = copy season
   this = billed.play_week(plan, next_town)
-  that = silent.work_week(plan)
+  that = silent.work_both_days(plan)
   billed.your_bill = none
   this == that and billed == silent
 }
@@ -40,12 +40,12 @@ pub fn tonic_adds_up(season: Season, plan: Plan) -> Bool {
   claim result
 
   var played = copy season
-  report = played.work_week(plan)
-  choices = report.market.choices
+  report = played.work_both_days(plan)
+  choices = report.market_day.choices
 
   // You work only on market day, and yours is the only offer with the tonic.
   prove every offer in report.eve.offers { offer.barber != :you and not offer.plan.sells_tonic }
-  prove every offer in report.market.offers { offer.plan.sells_tonic == (offer.barber == :you) }
+  prove every offer in report.market_day.offers { offer.plan.sells_tonic == (offer.barber == :you) }
   prove every choice in report.eve.choices { choice?.offer.barber != :you }
   prove every choice in choices {
     if choice is some(sale) { sale.offer.plan.sells_tonic == (sale.offer.barber == :you) }
