@@ -29,7 +29,7 @@ fn excuse(villager: Villager, yours: Offer, outlook: Outlook) -> Excuse {
 
 // `news` is from the start of the week.
 pub fn lines(news: News, report: WeekReport) -> List<Text> {
-  yours = report.market_day.offers[0]
+  yours = report.your_offer()
   bill_lines(news, yours)
     + ambush_lines(news, report, yours)
     + town_lines(news, report, yours)

@@ -82,7 +82,7 @@ test "each broken bill costs 5 points, once, down to 0" {
   var season = Season.among([])
   for left in [15, 10, 5, 0, 0] {
     _ = season.play_week(idle_in(:acheford), :crownhill)
-    expect season.play_week(idle_in(:acheford)).market_day.offers[0].reputation == left
+    expect season.play_week(idle_in(:acheford)).your_offer().reputation == left
     expect season.standing(:you).reputation == left
   }
 }
@@ -122,6 +122,6 @@ test "the tonic adds to your takings for its own week, and not to your reputatio
   _ = season.play_week(Plan { ..plan, sells_tonic: true })
   expect season.takings(:you) == 16 and season.standing(:you).reputation == 24
 
-  expect season.play_week(plan).market_day.offers[0].seats == 5
+  expect season.play_week(plan).your_offer().seats == 5
   expect season.takings(:you) == 21 and season.standing(:you).reputation == 29
 }

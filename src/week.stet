@@ -5,6 +5,11 @@ part of season
 pub data DayReport { offers: List<Offer>, villagers: List<Villager>, choices: Choices }
 pub data WeekReport { eve: DayReport, market_day: DayReport }
 
+pub fn WeekReport.your_offer(self) -> Offer {
+  @market_day.offers.first_where(offer => offer.barber == :you)
+    else panic("the player works on every market day")
+}
+
 // Plays a whole week: both days' work, and then the posting of any bill for next week, in
 // `next_town`.
 pub fn Season.play_week(edit self, plan: Plan, next_town: Town? = none) -> WeekReport {
@@ -120,6 +125,8 @@ fn Season.work_both_days(edit self, plan: Plan) -> WeekReport {
 
   ride = Ride { from: @standing(:you).town, to: plan.town, sorest: news.sorest_town() }
   eve = @work_one_day(on_day(theirs, :eve), news.outlook(:eve))
+
+  // Your offer goes first, since a villager takes the first of equally good ones.
   market_day = @work_one_day([your_offer] + on_day(theirs, :market), news.outlook(:market))
   proof each_works_once(eve.offers, market_day.offers)
   for edit villager in @villagers { villager.rot(1) }
