@@ -4,14 +4,15 @@ import ./towns { Town }
 
 pub const cost_of_breaking = 5  // This is in points of reputation.
 
-// A bill in the week that it names.
+// A bill in the week that it names, as the news gives it. A Season keeps only the town, and works
+// out `is_believed` from whether the player's word is good.
 pub data Bill { town: Town, is_believed: Bool }
 
 pub fn Bill.is_kept_by(self, plan: Plan) -> Bool { plan.town == @town }
 
 // Returns where the player stands as they begin work in a town, for claims to use.
-pub spec fn standing_to_work(standing: Standing, bill: Bill?, town: Town) -> Standing {
-  if bill is none or bill?.town == town { return standing }
+pub spec fn standing_to_work(standing: Standing, promised: Town?, town: Town) -> Standing {
+  if promised is none or promised == town { return standing }
   Standing { ..standing, reputation: max(standing.reputation - 5, 0) }
 }
 

@@ -5,7 +5,7 @@ import ./offers { Pence, Plan, Style }
 import ./towns { Town }
 
 // This week's plan, and the town where bills are to be posted for next week.
-pub data Turn { plan: Plan, bill: Town? = none }
+pub data Turn { plan: Plan, promised_town: Town? = none }
 
 pub type Command = play(Turn) | look | help | quit
 
@@ -44,7 +44,7 @@ pub fn Mistake.advice(self) -> Text {
 // `weeks_left` is how many weeks will follow this one.
 pub fn parse(line: Str, weeks_left: Size) -> Command {
   claim never panics
-  claim if succeeds and result is :play(turn) { turn.bill is none or weeks_left > 0 }
+  claim if succeeds and result is :play(turn) { turn.promised_town is none or weeks_left > 0 }
 
   lower = line.lower_ascii().replace(",", " ")
   match lower.trim() {
@@ -58,14 +58,14 @@ pub fn parse(line: Str, weeks_left: Size) -> Command {
 // The parts may come in any order, and any word but "then" and "tonic" may be cut short.
 fn parse_turn(line: Str, weeks_left: Size) -> Turn {
   var town: Town? = none, price: Pence? = none, style: Style? = none
-  var bill: Town? = none, follows_then = false, sells_tonic = false
+  var promised_town: Town? = none, follows_then = false, sells_tonic = false
   var previous: Str = "", ahead = line.words()
   _ = ahead.next()
   for word in line.words() {
     refuse_if_stray(previous, word, ahead.next())
     previous = word
     if follows_then {
-      fill(edit bill, town_named(word) else fail Mistake.missing(:bill), :bill)
+      fill(edit promised_town, town_named(word) else fail Mistake.missing(:bill), :bill)
       follows_then = false
     } else if word == "then" {
       follows_then = true
@@ -91,8 +91,8 @@ fn parse_turn(line: Str, weeks_left: Size) -> Turn {
     sells_tonic,
   }
 
-  if bill is not none and weeks_left == 0 { fail Mistake.no_next_week }
-  Turn { plan, bill }
+  if promised_town is not none and weeks_left == 0 { fail Mistake.no_next_week }
+  Turn { plan, promised_town }
 }
 
 // In "8 d" and "a tonic", there's no telling whether the letter is a town's initial.

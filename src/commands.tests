@@ -56,7 +56,7 @@ test "any town can be promised, anywhere in any plan" (plan: Plan, town: Town) {
   if line.lower_ascii().contains("then a tonic") {
     expect parse_early(line) fails :stray_a
   } else {
-    expect parse_early(line) == :play(Turn { plan, bill: town })
+    expect parse_early(line) == :play(Turn { plan, promised_town: town })
   }
 }
 
@@ -135,7 +135,7 @@ fn in_everyday_words(turn: Turn, edit rng: random.Rng) -> Text {
     phrases.push(one_of(edit rng, ["tonic", "a tonic", "A Tonic", "and a tonic", "the tonic"]))
   }
 
-  if turn.bill is some(town) {
+  if turn.promised_town is some(town) {
     phrases.push("then " + one_of(edit rng, ways_to_name(town) + [""]))
   }
 

@@ -39,7 +39,7 @@ fn ask_for_plan(edit input: io.Reader, board: Str, weeks_left: Size) -> Turn? {
   }
 
   // A bill is only taken if there's a week for it to name.
-  claim if succeeds and result is some(turn) { turn.bill is none or weeks_left > 0 }
+  claim if succeeds and result is some(turn) { turn.promised_town is none or weeks_left > 0 }
 
   Console.print(board)
   loop {
@@ -61,8 +61,10 @@ fn ask_for_plan(edit input: io.Reader, board: Str, weeks_left: Size) -> Turn? {
 
 fn play(seed: Int) {
   // A week is only played on the plan and bill that were just read, and no plan is played twice.
-  claim before Season.play_week(_, plan, bill) {
-    last ask_for_plan returned some(typed) and typed.plan == plan and typed.bill == bill
+  claim before Season.play_week(_, plan, promised) {
+    last ask_for_plan returned some(typed)
+      and typed.plan == plan
+      and typed.promised_town == promised
   }
 
   claim before Season.play_week(_, _, _) {
@@ -70,7 +72,9 @@ fn play(seed: Int) {
   }
 
   // No bill is posted in the last week.
-  claim before Season.play_week(current, _, bill) { bill is none or current.weeks_played < 11 }
+  claim before Season.play_week(current, _, promised) {
+    promised is none or current.weeks_played < 11
+  }
 
   // The season is never begun again or wound back, which would undo its pulls and its takings.
   claim before Season.play_week(current, _, _) {
@@ -90,7 +94,7 @@ fn play(seed: Int) {
   while not season.is_over() {
     news = season.news()
     turn = ask_for_plan(edit input, screens.board(news), news.weeks_left) else break
-    report = season.play_week(turn.plan, turn.bill)
+    report = season.play_week(turn.plan, turn.promised_town)
     Console.print(screens.week(report, season))
     Console.print("\n" + gossip.lines(news, report).join("\n"))
   }

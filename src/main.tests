@@ -69,7 +69,13 @@ const slips: List<(Text, Text)> = [
 
 type Price = Int where 0 <= it <= 20
 type Slip = Int where 0 <= it < 12
-type Line = plan(Town, Price, Style, sells_tonic: Bool, bill: Town?) | slip(Slip) | look | help
+
+type Line =
+  | plan(Town, Price, Style, sells_tonic: Bool, promised_town: Town?)
+  | slip(Slip)
+  | look
+  | help
+
 type Lines = List<Line> where it.size <= 12
 
 test "each line gets its own answer, and only a plan moves the season on" (seed: Int, lines: Lines)
@@ -80,16 +86,16 @@ test "each line gets its own answer, and only a plan moves the season on" (seed:
   for line in lines {
     news = season.news()
     match line {
-      :plan(town, price, style, sells_tonic, bill) => {
+      :plan(town, price, style, sells_tonic, promised_town) => {
         input.add("{town.name} {price} {style.name}")
         if sells_tonic { input.add(" tonic") }
-        input.add(if bill is some(next) { " then {next.name}\n" } else { "\n" })
-        if bill is not none and season.weeks_played == 11 {
+        input.add(if promised_town is some(next) { " then {next.name}\n" } else { "\n" })
+        if promised_town is not none and season.weeks_played == 11 {
           answers += ["There's no market after this one.", screens.prompt]
           continue
         }
 
-        report = season.play_week(Plan { town, price, style, sells_tonic }, bill)
+        report = season.play_week(Plan { town, price, style, sells_tonic }, promised_town)
         answers += [screens.week(report, season), ""] + gossip.lines(news, report)
         if season.is_over() { break }
         answers.push(screens.board(season.news()))

@@ -24,8 +24,8 @@ pub type Season {
   pub readonly sales: List<Sale>,  // What was bought, for each tooth pulled so far.
   standings: List<Standing>,       // In the order of Barber.all.
   your_rides: List<Ride>,
-  your_bill: Bill?,    // The bill that names the coming week.
-  is_word_good: Bool,  // This is false from when a bill is broken until another is kept.
+  promised_town: Town?,  // Where your bill says that you'll work in the coming week.
+  is_word_good: Bool,    // This is false from when a bill is broken until another is kept.
   opening_money: Int,
 }
   claim @standings.size == Barber.all.size
@@ -50,7 +50,7 @@ pub type Season {
 pub fn Season.new(seed: Int) -> Season {
   // Nobody has takings until a villager has paid them.
   claim result.weeks_played == 0 and result.sales.is_empty()
-  claim result.your_bill is none and result.is_word_good
+  claim result.promised_town is none and result.is_word_good
 
   var rng = random.new(seed)
   Season.among(populate(edit rng))
@@ -58,7 +58,7 @@ pub fn Season.new(seed: Int) -> Season {
 
 pub fn Season.among(take villagers: List<Villager>) -> Season {
   claim result.weeks_played == 0 and result.sales.is_empty()
-  claim result.your_bill is none and result.is_word_good
+  claim result.promised_town is none and result.is_word_good
 
   Season {
     weeks_played: 0,
@@ -66,7 +66,7 @@ pub fn Season.among(take villagers: List<Villager>) -> Season {
     villagers,
     sales: [],
     your_rides: [],
-    your_bill: none,
+    promised_town: none,
     is_word_good: true,
     standings: Barber.all.map(barber => Standing {
       town: barber.home,
@@ -90,6 +90,15 @@ pub fn Season.weeks_left(self) -> Size {
 
 pub fn Season.standing(self, barber: Barber) -> Standing { @standings[Int(barber)] }
 
+// Returns the bill that names the coming week.
+fn Season.your_bill(self) -> Bill? {
+  // A bill is believed unless the latest one was broken.
+  claim result?.town == @promised_town
+  claim if result is some(bill) { bill.is_believed == @is_word_good }
+
+  @promised_town.map(town => Bill { town, is_believed: @is_word_good })
+}
+
 pub fn Season.news(self) -> News {
   require not @is_over()
 
@@ -99,7 +108,7 @@ pub fn Season.news(self) -> News {
     mean_purses: mean_purses(@villagers),
     standings: @standings,
     your_rides: @your_rides,
-    your_bill: @your_bill,
+    your_bill: @your_bill(),
   }
 }
 

@@ -10,19 +10,18 @@ pub fn WeekReport.your_offer(self) -> Offer {
     else panic("the player works on every market day")
 }
 
-// Plays a whole week: both days' work, and then the posting of any bill for next week, in
-// `next_town`.
-pub fn Season.play_week(edit self, plan: Plan, next_town: Town? = none) -> WeekReport {
+// Plays a whole week: both days' work, and then the posting of any bill, which promises
+// `promised_town` for next week.
+pub fn Season.play_week(edit self, plan: Plan, promised_town: Town? = none) -> WeekReport {
   require not @is_over()
-  require next_town is none or @weeks_left() > 0
+  require promised_town is none or @weeks_left() > 0
   claim @weeks_played == old @weeks_played + 1
 
-  // The bill names just the next week, and is believed unless the latest one was broken.
-  claim @your_bill?.town == next_town
-  claim if @your_bill is some(bill) { bill.is_believed == @is_word_good }
+  // The bill names just the next week.
+  claim @promised_town == promised_town
 
   report = @work_both_days(plan)
-  @your_bill = next_town.map(town => Bill { town, is_believed: @is_word_good })
+  @promised_town = promised_town
   report
 }
 
@@ -47,10 +46,10 @@ fn Season.work_both_days(edit self, plan: Plan) -> WeekReport {
 
   // Bills. This week's is kept or broken, and then it's gone. The walk is cheaper only to your
   // chair, and just when you work where you promised.
-  spec believed = if old @your_bill is some(bill) and bill.is_believed { bill.town } else { none }
-  spec is_kept = (old @your_bill)?.town == plan.town
-  claim @your_bill is none
-  claim @is_word_good == if old @your_bill is none { old @is_word_good } else { is_kept }
+  spec believed = if old @is_word_good { old @promised_town } else { none }
+  spec is_kept = old @promised_town == plan.town
+  claim @promised_town is none
+  claim @is_word_good == if old @promised_town is none { old @is_word_good } else { is_kept }
   claim every offer in all_offers { offer.is_as_promised == (offer.barber == :you and is_kept) }
 
   // Ambushes. At most one rival slips in, and the rest wait for market day. It's only in the town
@@ -98,8 +97,9 @@ fn Season.work_both_days(edit self, plan: Plan) -> WeekReport {
   // moves their name, or a bill that you break.
   claim every offer in all_offers {
     teeth = pulled_by(offer.barber, choices)
-    bill = if offer.barber == :you { old @your_bill } else { none }
-    is_made_from(standing_to_work((old self).standing(offer.barber), bill, offer.plan.town), offer)
+    promised = if offer.barber == :you { old @promised_town } else { none }
+    standing = standing_to_work((old self).standing(offer.barber), promised, offer.plan.town)
+    is_made_from(standing, offer)
       and teeth <= offer.seats
       and is_left_by(offer, teeth, @standing(offer.barber))
   }
@@ -118,9 +118,10 @@ fn Season.work_both_days(edit self, plan: Plan) -> WeekReport {
   theirs = @rival_offers()
   proof days_divide(theirs)
   var your_offer = Visit { barber: :you, plan, day: :market }.offer(@standing(:you))
-  if @your_bill.take() is some(bill) {
+  if news.your_bill is some(bill) {
     your_offer = bill.settle(your_offer)
     @is_word_good = bill.is_kept_by(plan)
+    @promised_town = none
   }
 
   ride = Ride { from: @standing(:you).town, to: plan.town, sorest: news.sorest_town() }

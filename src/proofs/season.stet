@@ -10,26 +10,31 @@ pub proof fn takings_are_what_was_spent(season: Season) {
 
 // Whatever you plan, with tonic or without, your rivals make the same offers that week. So they
 // can't tell whether you're about to keep your word.
-pub fn rivals_ignore_your_plan(season: Season, one: Plan, another: Plan, next_town: Town?) -> Bool {
+pub fn rivals_ignore_your_plan(
+  season: Season,
+  one: Plan,
+  another: Plan,
+  promised_town: Town?,
+) -> Bool {
   require not season.is_over()
   claim result
 
   var first = copy season, second = copy season
-  this = first.play_week(one, next_town)
+  this = first.play_week(one, promised_town)
   that = second.play_week(another)
   this.eve.offers == that.eve.offers and this.market_day.offers[1..] == that.market_day.offers[1..]
 }
 
 // A week is just what `work_both_days` makes it, whatever you post, and posting leaves nothing
 // behind but the bill.
-pub fn posting_changes_nothing(season: Season, plan: Plan, next_town: Town?) -> Bool {
+pub fn posting_changes_nothing(season: Season, plan: Plan, promised_town: Town?) -> Bool {
   require not season.is_over()
   claim result
 
   var billed = copy season, silent = copy season
-  this = billed.play_week(plan, next_town)
+  this = billed.play_week(plan, promised_town)
   that = silent.work_both_days(plan)
-  billed.your_bill = none
+  billed.promised_town = none
   this == that and billed == silent
 }
 
@@ -77,6 +82,6 @@ spec fn look_alike(one: Season, another: Season) -> Bool {
       == another.standings.map(each => (each.town, each.reputation))
     and one.your_rides.map(ride => (ride.from, ride.to, ride.sorest))
       == another.your_rides.map(ride => (ride.from, ride.to, ride.sorest))
-    and one.your_bill.map(bill => (bill.town, bill.is_believed))
-      == another.your_bill.map(bill => (bill.town, bill.is_believed))
+    and one.promised_town == another.promised_town
+    and (one.promised_town is none or one.is_word_good == another.is_word_good)
 }
