@@ -55,50 +55,57 @@ pub fn parse(line: Str, weeks_left: Size) -> Command {
   }
 }
 
-// The parts may come in any order, and any word but "then" and "tonic" may be cut short.
+// The parts may come in any order, and any word but "then" and "tonic" may be cut short. Words are
+// taken from the left, so the first mistake is the one that's named. Where a word's meaning depends
+// on its neighbor, that's always the next word in `rest`.
 fn parse_turn(line: Str, weeks_left: Size) -> Turn {
   var town: Town? = none, price: Pence? = none, style: Style? = none
-  var promised_town: Town? = none, follows_then = false, sells_tonic = false
-  var previous: Str = "", ahead = line.words()
-  _ = ahead.next()
-  for word in line.words() {
-    refuse_if_stray(previous, word, ahead.next())
-    previous = word
-    if follows_then {
-      fill(edit promised_town, town_named(word) else fail Mistake.missing(:bill), :bill)
-      follows_then = false
-    } else if word == "then" {
-      follows_then = true
+  var promised_town: Town? = none, sells_tonic: Bool? = none
+  var rest = line.words()
+  while rest.next() is some(word) {
+    if word == "then" {
+      fill(edit promised_town, take_promised_town(edit rest), :bill)
     } else if word == "tonic" {
-      if sells_tonic { fail Mistake.repeated(:tonic) }
-      sells_tonic = true
+      fill(edit sells_tonic, true, :tonic)
     } else if town_named(word) is some(named) {
+      refuse_stray_a(word, rest)
       fill(edit town, named, :town)
     } else if style_named(word) is some(named) {
       fill(edit style, named, :style)
     } else if word.bytes.any(byte => byte.is_digit()) {
       fill(edit price, parse_price(word), :price)
+      refuse_stray_d(word, rest)
     } else {
       fail Mistake.unknown(word)
     }
   }
 
-  if follows_then { fail Mistake.missing(:bill) }
   plan = Plan {
     town: town else fail Mistake.missing(:town),
     price: price else fail Mistake.missing(:price),
     style: style else fail Mistake.missing(:style),
-    sells_tonic,
+    sells_tonic: sells_tonic else false,
   }
 
   if promised_town is not none and weeks_left == 0 { fail Mistake.no_next_week }
   Turn { plan, promised_town }
 }
 
-// In "8 d" and "a tonic", there's no telling whether the letter is a town's initial.
-fn refuse_if_stray(previous: Str, word: Str, next: Str?) {
-  if word == "d" and previous.to_int() is not none { fail Mistake.stray_d }
-  if word == "a" and next == "tonic" { fail Mistake.stray_a }
+// Takes the word after "then", which has to be a town.
+fn take_promised_town(edit rest: WordParts) -> Town {
+  word = rest.next() else fail Mistake.missing(:bill)
+  refuse_stray_a(word, rest)
+  town_named(word) else fail Mistake.missing(:bill)
+}
+
+// In "a tonic", there's no telling whether the "a" is Acheford.
+fn refuse_stray_a(town: Str, rest: WordParts) {
+  if town == "a" and rest.first() == "tonic" { fail Mistake.stray_a }
+}
+
+// In "8 d", there's no telling whether the "d" is Dentdale or pence.
+fn refuse_stray_d(price: Str, rest: WordParts) {
+  if not price.ends_with("d") and rest.first() == "d" { fail Mistake.stray_d }
 }
 
 fn fill<T>(edit slot: T?, take value: T, part: Part) {
