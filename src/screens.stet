@@ -1,4 +1,6 @@
-// All that the game says to the player, as text that fits in 80 columns.
+// The welcome, the prompt, the board, the week's table and the closing, as text that fits in 80
+// columns. The rest of what the game says is in help.stet, in gossip.stet for the week's news, and
+// in commands.stet for the replies to mistakes.
 import unicode { format_table, truncate }
 import ./bills { Bill }
 import ./market
