@@ -17,7 +17,8 @@ fn sell_to(customer: Villager, offer: Offer) -> Sale {
   Sale { offer, has_bottle: offer.plan.sells_tonic and left >= pence_per_bottle }
 }
 
-// What each villager bought, in the villagers' order, or none for one who waited.
+// Each villager's choice, in the villagers' order. A choice is the sale that was made to them, or
+// none if they waited.
 pub type Choices = List<Sale?>
 
 pub fn customers(choices: [Sale?], offer: Offer) -> Size {
@@ -36,7 +37,7 @@ pub fn short_of_a_bottle(choices: [Sale?]) -> Size {
 }
 
 pub fn takings(sales: [Sale], barber: Barber) -> Int {
-  claim result == fees_booked(barber, sales)
+  claim result == takings_booked(barber, sales)
 
   sales.sum(sale => if sale.offer.barber == barber { sale.cost() } else { 0 })
 }
@@ -44,49 +45,27 @@ pub fn takings(sales: [Sale], barber: Barber) -> Int {
 pub fn with_a_seat(offers: [Offer], earlier: [Sale?]) -> List<Offer> {
   claim every offer: Offer {
     result.has(offer)
-      == (offers.has(offer) and earlier.count(taken => taken?.offer == offer) < offer.seats)
+      == (offers.has(offer) and earlier.count(choice => choice?.offer == offer) < offer.seats)
   }
 
   offers.filter(offer => customers(earlier, offer) < offer.seats)
 }
 
-pub spec fn fee(choice: Sale?) -> Int {
-  sale = choice else return 0
-  sale.offer.plan.price + if sale.has_bottle { 3 } else { 0 }
-}
-
-// A barber's part in a day's choices, and in the book of sales.
-pub spec fn paid_to(barber: Barber, choices: [Sale?]) -> Int {
-  choices.sum(choice => if choice?.offer.barber == barber { fee(choice) } else { 0 })
-}
-
-pub spec fn pulled_by(barber: Barber, choices: [Sale?]) -> Int {
-  choices.count(choice => choice?.offer.barber == barber)
-}
-
-pub spec fn fees_booked(barber: Barber, book: [Sale]) -> Int {
-  book.sum(sale => if sale.offer.barber == barber { fee(sale) } else { 0 })
-}
-
-pub spec fn teeth_booked(barber: Barber, book: [Sale]) -> Int {
-  book.count(sale => sale.offer.barber == barber)
-}
-
 pub fn sales(choices: [Sale?]) -> List<Sale> {
-  claim result.sum(sale => fee(sale)) == choices.sum(choice => fee(choice))
+  claim result.sum(sale => amount_paid(sale)) == choices.sum(choice => amount_paid(choice))
   claim every offer: Offer {
     result.count(sale => sale.offer == offer) == choices.count(choice => choice?.offer == offer)
   }
 
-  claim every barber: Barber { fees_booked(barber, result) == paid_to(barber, choices) }
+  claim every barber: Barber { takings_booked(barber, result) == paid_to(barber, choices) }
   claim every barber: Barber { teeth_booked(barber, result) == pulled_by(barber, choices) }
 
-  var taken = List<Sale>()
+  var made = List<Sale>()
   for choice in choices {
-    if choice is some(sale) { taken.push(sale) }
+    if choice is some(sale) { made.push(sale) }
   }
 
-  taken
+  made
 }
 
 pub fn trade(edit villagers: List<Villager>, offers: [Offer], outlook: Outlook) -> Choices {
@@ -102,7 +81,7 @@ pub fn trade(edit villagers: List<Villager>, offers: [Offer], outlook: Outlook) 
   // A customer pays the posted price and for any bottle, and loses the tooth. Nothing happens to
   // one who waits.
   claim every at, villager in old villagers { is_outcome(villager, result[at], villagers[at]) }
-  claim villagers.sum(each => each.purse) + result.sum(choice => fee(choice))
+  claim villagers.sum(each => each.purse) + result.sum(choice => amount_paid(choice))
     == (old villagers).sum(each => each.purse)
 
   claim every offer: Offer {
@@ -111,21 +90,48 @@ pub fn trade(edit villagers: List<Villager>, offers: [Offer], outlook: Outlook) 
 
   var choices = List<Sale?>()
   for at in 0..villagers.size {
-    choice = villagers[at].choose(with_a_seat(offers, choices), outlook)
-    purchase = choice.map(offer => sell_to(villagers[at], offer))
-    if purchase is some(sale) {
+    best_offer = villagers[at].choose(with_a_seat(offers, choices), outlook)
+    choice = best_offer.map(offer => sell_to(villagers[at], offer))
+    if choice is some(sale) {
       villagers[at].purse -= sale.cost()
       villagers[at].tooth = :pulled
     }
 
-    choices.push(purchase)
+    choices.push(choice)
   }
 
   choices
 }
 
+// The rest of this file is for claims to use, and never runs. It states the same rules as the code
+// above, but with its own sums and numbers, so that a slip in the code can't change the claims too.
+// Don't merge the two, however alike they look.
+
+// Returns what a villager paid in all: the price of the pull, and 3d for any bottle.
+pub spec fn amount_paid(choice: Sale?) -> Int {
+  sale = choice else return 0
+  sale.offer.plan.price + if sale.has_bottle { 3 } else { 0 }
+}
+
+// A barber's part in a day's choices, and in the book of sales.
+pub spec fn paid_to(barber: Barber, choices: [Sale?]) -> Int {
+  choices.sum(choice => if choice?.offer.barber == barber { amount_paid(choice) } else { 0 })
+}
+
+pub spec fn pulled_by(barber: Barber, choices: [Sale?]) -> Int {
+  choices.count(choice => choice?.offer.barber == barber)
+}
+
+pub spec fn takings_booked(barber: Barber, book: [Sale]) -> Int {
+  book.sum(sale => if sale.offer.barber == barber { amount_paid(sale) } else { 0 })
+}
+
+pub spec fn teeth_booked(barber: Barber, book: [Sale]) -> Int {
+  book.count(sale => sale.offer.barber == barber)
+}
+
 pub spec fn has_seat(offer: Offer, earlier: [Sale?]) -> Bool {
-  earlier.count(taken => taken?.offer == offer) < offer.seats
+  earlier.count(choice => choice?.offer == offer) < offer.seats
 }
 
 // Says that the villager took the best offer that had a seat, or waited since none was worth it.
@@ -134,9 +140,9 @@ pub spec fn chose_best(
   offers: [Offer],
   earlier: [Sale?],
   outlook: Outlook,
-  choice: Offer?,
+  choice: Sale?,
 ) -> Bool {
-  match choice {
+  match choice?.offer {
     none => every offer in offers {
       not (has_seat(offer, earlier) and is_worth_it(villager, offer, outlook))
     }
@@ -158,18 +164,19 @@ pub spec fn all_chose_best(
   choices: [Sale?],
 ) -> Bool {
   choices.size == villagers.size and every at, villager in villagers {
-    chose_best(villager, offers, choices[..at], outlook, choices[at]?.offer)
+    chose_best(villager, offers, choices[..at], outlook, choices[at])
   }
 }
 
+// Says that the choice is all that has happened to the villager.
 pub spec fn is_outcome(before: Villager, choice: Sale?, after: Villager) -> Bool {
   sale = choice else return after == before
   before.tooth != :pulled
     and after.tooth == :pulled
     and sale.has_bottle
       == (sale.offer.plan.sells_tonic and sale.offer.plan.price + 3 <= before.purse)
-    and fee(choice) <= before.purse
-    and after.purse == before.purse - fee(choice)
+    and amount_paid(choice) <= before.purse
+    and after.purse == before.purse - amount_paid(choice)
     and after.home == before.home
     and after.temper == before.temper
 }

@@ -1,5 +1,5 @@
 // How the barbers compare by their takings.
-import ./market { fees_booked }
+import ./market { takings_booked }
 import ./offers { Barber }
 import ./season { Season }
 
@@ -25,5 +25,5 @@ pub fn leaders(season: Season) -> List<Barber> {
 
 // Says that `barber` has taken more than `other`, for claims to use.
 pub spec fn outearned(season: Season, barber: Barber, other: Barber) -> Bool {
-  fees_booked(barber, season.sales) > fees_booked(other, season.sales)
+  takings_booked(barber, season.sales) > takings_booked(other, season.sales)
 }

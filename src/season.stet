@@ -5,7 +5,8 @@ import random
 import ./bills { Bill, standing_to_work }
 import ./forecast { Ride }
 import ./market {
-  Choices, Sale, all_chose_best, fee, fees_booked, is_outcome, paid_to, pulled_by, teeth_booked,
+  Choices, Sale, all_chose_best, amount_paid, takings_booked, is_outcome, paid_to, pulled_by,
+  teeth_booked,
 }
 import ./news { News, mean_purses, sufferers_in, survey }
 import ./offers {
@@ -31,7 +32,8 @@ pub type Season {
   claim @standings.size == Barber.all.size
 
   // Money is neither made nor lost.
-  claim @villagers.sum(villager => villager.purse) + @sales.sum(sale => fee(sale)) == @opening_money
+  claim @villagers.sum(villager => villager.purse) + @sales.sum(sale => amount_paid(sale))
+    == @opening_money
 
   // A pulled tooth never aches again, and its owner never pays again. No purse ever grows.
   claim every method {
@@ -119,7 +121,7 @@ pub fn Season.teeth(self, barber: Barber) -> Size {
 }
 
 pub fn Season.takings(self, barber: Barber) -> Int {
-  claim result == fees_booked(barber, @sales)
+  claim result == takings_booked(barber, @sales)
 
   market.takings(@sales, barber)
 }

@@ -84,7 +84,7 @@ fn Season.work_both_days(edit self, plan: Plan) -> WeekReport {
   // Takings. Each penny and each tooth is credited to the barber whom the villager chose. Bottles
   // are sold only to your own customers, and only if this week's plan says so.
   claim every barber: Barber {
-    fees_booked(barber, @sales) == fees_booked(barber, old @sales) + paid_to(barber, choices)
+    takings_booked(barber, @sales) == takings_booked(barber, old @sales) + paid_to(barber, choices)
       and teeth_booked(barber, @sales)
         == teeth_booked(barber, old @sales) + pulled_by(barber, choices)
   }
@@ -146,7 +146,8 @@ fn Season.work_one_day(edit self, take offers: List<Offer>, outlook: Outlook) ->
   }
 
   claim every barber: Barber {
-    fees_booked(barber, @sales) == fees_booked(barber, old @sales) + paid_to(barber, result.choices)
+    takings_booked(barber, @sales)
+        == takings_booked(barber, old @sales) + paid_to(barber, result.choices)
       and teeth_booked(barber, @sales)
         == teeth_booked(barber, old @sales) + pulled_by(barber, result.choices)
   }
