@@ -30,8 +30,8 @@ data Model {
   promised: Town? = none,
   bills_kept: List<Bool> = [],  // Whether each earlier week's bill was kept.
   is_tonic_week: Bool = false,
-  bottles: Int = 0,   // How many have been sold all season.
-  too_poor: Int = 0,  // How many customers have had too little left for one.
+  bottles: Int = 0,       // How many have been sold all season.
+  went_without: Int = 0,  // How many customers have had too little left for one.
 }
 
 fn Model.is_doubted(self) -> Bool { @bills_kept.last() == false }
@@ -60,52 +60,78 @@ fn Model.to_spare(self, villager: Villager, offer: Offer, week: Int) -> Int? {
   if pence >= wanted { pence } else { none }
 }
 
-fn Model.check_day(edit self, day: DayReport, week: Int) {
-  expect day.villagers == @villagers
-  var seats = List<Int>()
-  for offer in day.offers {
-    has_patter = @has_tonic(offer)
-    edit account = @accounts[Int(offer.barber)]
-    most = quick_seats(account.town, offer.plan.town)
-    (quick, gentle) = if has_patter { (most - 2, most / 2 - 1) } else { (most, most / 2) }
-    seats.push(if offer.plan.style == :quick { quick } else { gentle })
-    expect offer.seats == seats.last()
-    if offer.barber == :you and @promised is some(town) and town != offer.plan.town {
-      account.reputation -= min(account.reputation, 5)
-    }
+fn Model.seats_for(self, offer: Offer) -> Int {
+  quick = quick_seats(@accounts[Int(offer.barber)].town, offer.plan.town)
+  match offer.plan.style {
+    :quick => if @has_tonic(offer) { quick - 2 } else { quick }
+    :gentle => if @has_tonic(offer) { quick / 2 - 1 } else { quick / 2 }
+  }
+}
 
-    expect offer.reputation == account.reputation
-    account.town = offer.plan.town
+// Brings the offer's barber to its town, which may break a bill.
+fn Model.arrive(edit self, offer: Offer) {
+  edit account = @accounts[Int(offer.barber)]
+  account.town = offer.plan.town
+  if offer.barber == :you and @promised is some(town) and town != offer.plan.town {
+    account.reputation -= min(account.reputation, 5)
+  }
+}
+
+// Returns the position of the offer that the villager takes. The first of equals wins.
+fn Model.best_offer(
+  self,
+  villager: Villager,
+  offers: [Offer],
+  seats_left: [Int],
+  week: Int,
+) -> Int? {
+  var best: Int? = none, most_to_spare = -1
+  for at, offer in offers {
+    pence = @to_spare(villager, offer, week) else continue
+    if seats_left[at] > 0 and pence > most_to_spare {
+      best = at
+      most_to_spare = pence
+    }
   }
 
-  for turn in 0..@villagers.size {
-    var best: Int? = none, most = -1
-    for at, offer in day.offers {
-      pence = @to_spare(@villagers[turn], offer, week) else continue
-      if seats[at] > 0 and pence > most {
-        best = at
-        most = pence
-      }
-    }
+  best
+}
 
-    expect day.choices[turn]?.offer == best.map(at => day.offers[at])
+// Plays the day's offers on the model, and expects the same seats, reputations and choices.
+fn Model.follow_day(edit self, day: DayReport, week: Int) {
+  expect day.villagers == @villagers
+  var seats_left = List<Int>()
+  for offer in day.offers {
+    seats_left.push(@seats_for(offer))
+    expect offer.seats == seats_left.last()
+    @arrive(offer)
+    expect offer.reputation == @accounts[Int(offer.barber)].reputation
+  }
+
+  for place in 0..@villagers.size {
+    best = @best_offer(@villagers[place], day.offers, seats_left, week)
+    expect day.choices[place]?.offer == best.map(at => day.offers[at])
     if best is some(at) {
-      seats[at] -= 1
-      @pull(turn, day.offers[at])
+      seats_left[at] -= 1
+      @pull(place, day.offers[at])
     }
   }
 }
 
-fn Model.pull(edit self, turn: Int, offer: Offer) {
+// `place` is the customer's place in the queue.
+fn Model.pull(edit self, place: Int, offer: Offer) {
   var pence = offer.plan.price
-  if @has_tonic(offer) and @villagers[turn].purse >= pence + 3 {
-    pence += 3
-    @bottles += 1
+  if @has_tonic(offer) {
+    if @villagers[place].purse >= pence + 3 {
+      pence += 3
+      @bottles += 1
+    } else {
+      @went_without += 1
+    }
   }
 
-  if @has_tonic(offer) and @villagers[turn].purse - offer.plan.price < 3 { @too_poor += 1 }
-  @villagers[turn].purse -= pence
-  @villagers[turn].tooth = :pulled
+  @villagers[place].purse -= pence
+  @villagers[place].tooth = :pulled
   edit account = @accounts[Int(offer.barber)]
   account.takings += pence
   account.teeth += 1
@@ -169,7 +195,7 @@ fn Model.tonic_talk(self, before: Model) -> List<Text> {
     bottles => "You sold {bottles} bottles of tonic for {3 * bottles}d."
   }
 
-  match @too_poor - before.too_poor {
+  match @went_without - before.went_without {
     0 => [sold]
     count => ["{count} of your customers had too little left for a bottle.", sold]
   }
@@ -221,44 +247,52 @@ fn Model.closing(self, week: Int) -> List<Text> {
   lines + ["{verdict} {left}."]
 }
 
-const fates: List<Text> = [
-  "sat in your chair",
-  "went to Doctor Fox",
-  "went to Widow Clove",
-  "went to Hasty Hob",
-  "would have come, but you had no seat left",
-  "held out for a cheaper visitor",
-  "couldn't pay your price",
-  "thought the ache the lesser evil",
-]
+// What became of a villager with an ache, in the order in which the news tells it.
+table Fate     | words: Str {
+  chose_you    | "sat in your chair"
+  chose_fox    | "went to Doctor Fox"
+  chose_widow  | "went to Widow Clove"
+  chose_hob    | "went to Hasty Hob"
+  no_seat      | "would have come, but you had no seat left"
+  holding_out  | "held out for a cheaper visitor"
+  too_poor     | "couldn't pay your price"
+  not_worth_it | "thought the ache the lesser evil"
+}
 
-// Returns the position in `fates` of what became of a villager with an ache.
-fn Model.fate(self, villager: Villager, taken: Offer?, yours: Offer, week: Int) -> Int {
-  if taken is some(offer) { return Int(offer.barber) }
-  if @to_spare(villager, yours, week) is not none { return 4 }
-  if yours.plan.price > villager.purse { return 6 }
-  if @surplus(villager, yours) >= 0 { 5 } else { 7 }
+table fate_of_customer(barber: Barber) -> Fate {
+  :you   => :chose_you
+  :fox   => :chose_fox
+  :widow => :chose_widow
+  :hob   => :chose_hob
+}
+
+fn Model.fate(self, villager: Villager, taken: Offer?, yours: Offer, week: Int) -> Fate {
+  if taken is some(offer) { return fate_of_customer(offer.barber) }
+  if @to_spare(villager, yours, week) is not none { return :no_seat }
+  if yours.plan.price > villager.purse { return :too_poor }
+  if @surplus(villager, yours) >= 0 { :holding_out } else { :not_worth_it }
 }
 
 // The model is as the week began.
 fn Model.town_talk(self, report: WeekReport, week: Int) -> List<Text> {
-  yours = report.market_day.offers[0]
-  var counts = [0; 8], walkers = 0
+  yours = report.market_day.offers[0]  // Yours has to be first, to win among equals.
+  var fates = List<Fate>(), walkers = 0
   for at, villager in @villagers {
     taken = report.eve.choices[at]?.offer else report.market_day.choices[at]?.offer
     if villager.home != yours.plan.town {
       if taken == yours { walkers += 1 }
     } else if relief(villager) > 0 {
-      counts[@fate(villager, taken, yours, week)] += 1
+      fates.push(@fate(villager, taken, yours, week))
     }
   }
 
-  (aching, town) = (counts.sum(), yours.plan.town.title)
+  (aching, town) = (fates.size, yours.plan.town.title)
   var lines: List<Text> = [
     if aching == 0 { "Nobody ached in {town}." } else { "Of the {aching} who ached in {town}:" },
   ]
-  for at, count in counts {
-    if count > 0 { lines.push("{count} {fates[at]}") }
+  for fate in Fate.all {
+    count = fates.count(each => each == fate)
+    if count > 0 { lines.push("{count} {fate.words}") }
   }
 
   if walkers > 0 { lines.push("{walkers} walked in from elsewhere to see you.") }
@@ -287,8 +321,8 @@ test "a whole season agrees with the model" (seed: Int, moves: [Move; 12]) {
     expect offers.map(offer => Int(offer.barber)).sorted() == [0, 1, 2, 3]
     expect report.eve.offers.size <= 1
 
-    model.check_day(report.eve, at + 1)
-    model.check_day(report.market_day, at + 1)
+    model.follow_day(report.eve, at + 1)
+    model.follow_day(report.market_day, at + 1)
     if model.promised is some(promised) { model.bills_kept.push(promised == town) }
     model.promised = bill
     for edit villager in model.villagers {
