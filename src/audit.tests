@@ -1,5 +1,6 @@
 // Checks whole seasons, and what the player reads of them, against a model of the rules which calls
 // none of the game's own.
+import ./commands { Turn }
 import ./gossip
 import ./offers { Barber, Offer, Plan, Style }
 import ./screens
@@ -10,7 +11,94 @@ import ./villagers { Villager }
 type Price = Int where 0 <= it <= 20
 
 // A move that honors its bill goes to the promised town, if there is one, and not to `town`.
-data Move { town: Town, price: Price, style: Style, tonic: Bool, honors_bill: Bool, bill: Town? }
+data Move {
+  town: Town,
+  price: Price,
+  style: Style,
+  sells_tonic: Bool,
+  honors_bill: Bool,
+  promised_town: Town?,
+}
+
+test "a whole season agrees with the model" (seed: Int, moves: [Move; 12]) {
+  set_time_limit(120s)
+  var season = Season.new(seed)
+  var model = Model {
+    villagers: season.villagers,
+    accounts: Barber.all.map(barber => Account { town: barber.home }),
+  }
+
+  for move in moves {
+    news = season.news()
+    expect unpadded(screens.board(news)) == model.board()
+
+    before = copy model
+    turn = move.as_turn(model)
+    report = season.play_week(turn.plan, turn.promised_town)
+    model.follow_week(turn, report)
+
+    check_state(season, model)
+    expect unpadded(screens.week(report, season)) == model.results(before, offers_in(report))
+    expect unpadded(screens.closing(season)) == model.closing()
+    check_news(gossip.lines(news, report), turn.plan, report, before, model)
+  }
+
+  expect season.is_over()
+}
+
+// No bill is posted in the last week.
+fn Move.as_turn(self, model: Model) -> Turn {
+  town = if @honors_bill and model.promised is some(promised) { promised } else { @town }
+  Turn {
+    plan: Plan { town, price: @price, style: @style, sells_tonic: @sells_tonic },
+    promised_town: if model.week() < 12 { @promised_town } else { none },
+  }
+}
+
+fn check_state(season: Season, model: Model) {
+  expect season.villagers == model.villagers
+  for barber in Barber.all {
+    expect model.accounts[Int(barber)] == Account {
+      town: season.standing(barber).town,
+      reputation: season.standing(barber).reputation,
+      takings: season.takings(barber),
+      teeth: season.teeth(barber),
+    }
+  }
+}
+
+// The news tells of the bill, any ambush, the player's town and the tonic, in that order. `before`
+// and `after` are the model as the week began and ended.
+fn check_news(heard: [Text], plan: Plan, report: WeekReport, before: Model, after: Model) {
+  bill_talk = before.bill_talk(plan.town)
+  expect heard[..bill_talk.size] == bill_talk
+
+  // An ambush takes one line, or two if it found the player. gossip.tests checks their words.
+  ambush_lines = report.eve.offers.sum(offer => if offer.plan.town == plan.town { 2 } else { 1 })
+  rest = heard[bill_talk.size + ambush_lines..].join("\n")
+  expect unpadded(rest) == before.town_talk(report) + after.tonic_talk(before)
+
+  if plan.sells_tonic {
+    expect accounted_for(heard) == after.your_account().teeth - before.your_account().teeth
+  }
+}
+
+// Adds up the people whom the news accounts for, as having bought a bottle or gone without.
+fn accounted_for(heard: [Text]) -> Int {
+  heard
+    .filter(line => line.contains(" bottle"))
+    .sum(line => line.words().filter_map(word => word.to_int())[0])
+}
+
+// Returns a screen's lines without their padding, which screens.tests checks.
+fn unpadded(screen: Str) -> List<Text> {
+  screen.trim().lines().map(line => line.words().list().join(" "))
+}
+
+fn offers_in(report: WeekReport) -> List<Offer> { report.eve.offers + report.market_day.offers }
+
+// The model's rules. They spell out their own sums and numbers, so that a slip in the game can't
+// change them too.
 
 fn legs(from: Town, to: Town) -> Int { [0, 1, 2, 3, 2, 1][(Int(from) - Int(to)).abs()] }
 
@@ -27,12 +115,18 @@ data Account { town: Town, reputation: Int = 20, takings: Int = 0, teeth: Int = 
 data Model {
   villagers: List<Villager>,
   accounts: List<Account>,
+  weeks_played: Int = 0,
   promised: Town? = none,
   bills_kept: List<Bool> = [],  // Whether each earlier week's bill was kept.
   is_tonic_week: Bool = false,
   bottles: Int = 0,       // How many have been sold all season.
   went_without: Int = 0,  // How many customers have had too little left for one.
 }
+
+// Returns the number of the week that's being played, or is about to be.
+fn Model.week(self) -> Int { @weeks_played + 1 }
+
+fn Model.your_account(self) -> Account { @accounts[Int(Barber.you)] }
 
 fn Model.is_doubted(self) -> Bool { @bills_kept.last() == false }
 
@@ -51,12 +145,12 @@ fn Model.surplus(self, villager: Villager, offer: Offer) -> Int {
 }
 
 // Returns what the villager would have to spare, or none if they wouldn't take the offer.
-fn Model.to_spare(self, villager: Villager, offer: Offer, week: Int) -> Int? {
+fn Model.to_spare(self, villager: Villager, offer: Offer) -> Int? {
   if relief(villager) == 0 or offer.plan.price > villager.purse { return none }
   pence = @surplus(villager, offer)
   expects_you = villager.home == @promised and not @is_doubted()
   if expects_you and offer.day == :eve and pence < 3 { return none }
-  wanted = if villager.temper == :thrifty { min(12 - week, 4) } else { 0 }
+  wanted = if villager.temper == :thrifty { min(12 - @week(), 4) } else { 0 }
   if pence >= wanted { pence } else { none }
 }
 
@@ -78,16 +172,10 @@ fn Model.arrive(edit self, offer: Offer) {
 }
 
 // Returns the position of the offer that the villager takes. The first of equals wins.
-fn Model.best_offer(
-  self,
-  villager: Villager,
-  offers: [Offer],
-  seats_left: [Int],
-  week: Int,
-) -> Int? {
+fn Model.best_offer(self, villager: Villager, offers: [Offer], seats_left: [Int]) -> Int? {
   var best: Int? = none, most_to_spare = -1
   for at, offer in offers {
-    pence = @to_spare(villager, offer, week) else continue
+    pence = @to_spare(villager, offer) else continue
     if seats_left[at] > 0 and pence > most_to_spare {
       best = at
       most_to_spare = pence
@@ -98,7 +186,7 @@ fn Model.best_offer(
 }
 
 // Plays the day's offers on the model, and expects the same seats, reputations and choices.
-fn Model.follow_day(edit self, day: DayReport, week: Int) {
+fn Model.follow_day(edit self, day: DayReport) {
   expect day.villagers == @villagers
   var seats_left = List<Int>()
   for offer in day.offers {
@@ -109,7 +197,7 @@ fn Model.follow_day(edit self, day: DayReport, week: Int) {
   }
 
   for place in 0..@villagers.size {
-    best = @best_offer(@villagers[place], day.offers, seats_left, week)
+    best = @best_offer(@villagers[place], day.offers, seats_left)
     expect day.choices[place]?.offer == best.map(at => day.offers[at])
     if best is some(at) {
       seats_left[at] -= 1
@@ -139,19 +227,33 @@ fn Model.pull(edit self, place: Int, offer: Offer) {
   if offer.plan.style == :quick and account.reputation > 0 { account.reputation -= 1 }
 }
 
-// Returns a screen's lines without their padding, which screens.tests checks.
-fn unpadded(screen: Str) -> List<Text> {
-  screen.trim().lines().map(line => line.words().list().join(" "))
+// Plays the week on the model. It takes each offer's town, price, style and day as given.
+fn Model.follow_week(edit self, turn: Turn, report: WeekReport) {
+  expect offers_in(report).map(offer => Int(offer.barber)).sorted() == [0, 1, 2, 3]
+  expect report.eve.offers.size <= 1
+
+  @is_tonic_week = turn.plan.sells_tonic
+  @follow_day(report.eve)
+  @follow_day(report.market_day)
+  if @promised is some(town) { @bills_kept.push(town == turn.plan.town) }
+  @promised = turn.promised_town
+  for edit villager in @villagers {
+    if villager.tooth is :rotting(decay) { villager.tooth = :rotting(decay + 1) }
+  }
+
+  @weeks_played += 1
 }
+
+// What the model expects the player to read.
 
 fn Model.aching_in(self, town: Town) -> List<Villager> {
   @villagers.filter(villager => villager.home == town and relief(villager) > 0)
 }
 
-fn Model.board(self, week: Int) -> List<Text> {
-  you = @accounts[0]
+fn Model.board(self) -> List<Text> {
+  you = @your_account()
   var lines: List<Text> = [
-    "=== Week {week} of 12 ===",
+    "=== Week {@week()} of 12 ===",
     "Town Purse Twinge Throb Agony Seats q/g Now here",
   ]
   for town in Town.all {
@@ -182,7 +284,7 @@ fn Model.board(self, week: Int) -> List<Text> {
 fn Model.bill_talk(self, worked_in: Town) -> List<Text> {
   town = @promised else return []
   if town == worked_in { return ["You kept your word to {town.title}."] }
-  repute = max(@accounts[0].reputation - 5, 0)
+  repute = max(@your_account().reputation - 5, 0)
   ["You broke your word to {town.title}, and began work with a repute of {repute}."]
 }
 
@@ -201,13 +303,6 @@ fn Model.tonic_talk(self, before: Model) -> List<Text> {
   }
 }
 
-// Adds up the people whom the news accounts for, as having bought a bottle or gone without.
-fn accounted_for(heard: [Text]) -> Int {
-  heard
-    .filter(line => line.contains(" bottle"))
-    .sum(line => line.words().filter_map(word => word.to_int())[0])
-}
-
 // `before` is the model as the week began.
 fn Model.results(self, before: Model, offers: [Offer]) -> List<Text> {
   var lines: List<Text> = ["Barber Town Day Offer Teeth Took In all Repute"]
@@ -222,8 +317,8 @@ fn Model.results(self, before: Model, offers: [Offer]) -> List<Text> {
   lines
 }
 
-fn Model.closing(self, week: Int) -> List<Text> {
-  weeks = if week == 1 { "1 week" } else { "{week} weeks" }
+fn Model.closing(self) -> List<Text> {
+  weeks = if @weeks_played == 1 { "1 week" } else { "{@weeks_played} weeks" }
   var lines: List<Text> = ["=== The season closes after {weeks} ===", "Barber Teeth Repute Takings"]
   most = @accounts.map(account => account.takings).max() else panic("there are barbers")
   for pence in reverse 0..=most {
@@ -266,15 +361,15 @@ table fate_of_customer(barber: Barber) -> Fate {
   :hob   => :chose_hob
 }
 
-fn Model.fate(self, villager: Villager, taken: Offer?, yours: Offer, week: Int) -> Fate {
+fn Model.fate(self, villager: Villager, taken: Offer?, yours: Offer) -> Fate {
   if taken is some(offer) { return fate_of_customer(offer.barber) }
-  if @to_spare(villager, yours, week) is not none { return :no_seat }
+  if @to_spare(villager, yours) is not none { return :no_seat }
   if yours.plan.price > villager.purse { return :too_poor }
   if @surplus(villager, yours) >= 0 { :holding_out } else { :not_worth_it }
 }
 
 // The model is as the week began.
-fn Model.town_talk(self, report: WeekReport, week: Int) -> List<Text> {
+fn Model.town_talk(self, report: WeekReport) -> List<Text> {
   yours = report.market_day.offers[0]  // Yours has to be first, to win among equals.
   var fates = List<Fate>(), walkers = 0
   for at, villager in @villagers {
@@ -282,7 +377,7 @@ fn Model.town_talk(self, report: WeekReport, week: Int) -> List<Text> {
     if villager.home != yours.plan.town {
       if taken == yours { walkers += 1 }
     } else if relief(villager) > 0 {
-      fates.push(@fate(villager, taken, yours, week))
+      fates.push(@fate(villager, taken, yours))
     }
   }
 
@@ -297,64 +392,4 @@ fn Model.town_talk(self, report: WeekReport, week: Int) -> List<Text> {
 
   if walkers > 0 { lines.push("{walkers} walked in from elsewhere to see you.") }
   lines
-}
-
-test "a whole season agrees with the model" (seed: Int, moves: [Move; 12]) {
-  set_time_limit(120s)
-  var season = Season.new(seed)
-  var model = Model {
-    villagers: season.villagers,
-    accounts: Barber.all.map(barber => Account { town: barber.home }),
-  }
-
-  for at, move in moves {
-    news = season.news()
-    model.is_tonic_week = move.tonic
-    before = copy model
-    expect unpadded(screens.board(news)) == model.board(at + 1)
-
-    town = if move.honors_bill and model.promised is some(promised) { promised } else { move.town }
-    bill = if at < 11 { move.bill } else { none }
-    plan = Plan { town, price: move.price, style: move.style, sells_tonic: move.tonic }
-    report = season.play_week(plan, bill)
-    offers = report.eve.offers + report.market_day.offers
-    expect offers.map(offer => Int(offer.barber)).sorted() == [0, 1, 2, 3]
-    expect report.eve.offers.size <= 1
-
-    model.follow_day(report.eve, at + 1)
-    model.follow_day(report.market_day, at + 1)
-    if model.promised is some(promised) { model.bills_kept.push(promised == town) }
-    model.promised = bill
-    for edit villager in model.villagers {
-      if villager.tooth is :rotting(decay) { villager.tooth = :rotting(decay + 1) }
-    }
-
-    expect season.villagers == model.villagers
-    for barber in Barber.all {
-      expect model.accounts[Int(barber)] == Account {
-        town: season.standing(barber).town,
-        reputation: season.standing(barber).reputation,
-        takings: season.takings(barber),
-        teeth: season.teeth(barber),
-      }
-    }
-
-    expect unpadded(screens.week(report, season)) == model.results(before, offers)
-    expect unpadded(screens.closing(season)) == model.closing(at + 1)
-
-    heard = gossip.lines(news, report)
-    if move.tonic {
-      expect accounted_for(heard) == model.accounts[0].teeth - before.accounts[0].teeth
-    }
-
-    bill_talk = before.bill_talk(town)
-    expect heard[..bill_talk.size] == bill_talk
-
-    // An ambush takes one line, or two if it found the player. gossip.tests checks their words.
-    ambush_lines = report.eve.offers.sum(offer => if offer.plan.town == town { 2 } else { 1 })
-    told = heard[bill_talk.size + ambush_lines..].join("\n")
-    expect unpadded(told) == before.town_talk(report, at + 1) + model.tonic_talk(before)
-  }
-
-  expect season.is_over()
 }
