@@ -1,8 +1,4 @@
-// Returns the rides along a route of initials. The same town always aches most.
-fn rides_along(route: Str, sorest: Town = :fangfoss) -> List<Ride> {
-  towns = route.bytes.map(initial => Town.all[Int(initial - 'a')])
-  List.filled_by(towns.size - 1, at => Ride { from: towns[at], to: towns[at + 1], sorest })
-}
+import ./samples { rides_along }
 
 fn after(route: Str) -> Forecast? { next_town(rides_along(route), :fangfoss) }
 

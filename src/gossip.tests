@@ -1,9 +1,7 @@
 import ./bills { Bill }
-import ./forecast { Ride }
 import ./offers { Plan }
-import ./samples { offer, throbbing, with_tonic }
+import ./samples { gently_in, offer, rides_along, throbbing, with_tonic }
 import ./season { DayReport, Season }
-import ./towns { Town }
 
 fn day(edit villagers: List<Villager>, take offers: List<Offer>) -> DayReport {
   morning = copy villagers
@@ -81,7 +79,7 @@ test "those with too little left for a bottle are your own customers, from any t
 test "you hear of an ambush, whether it worked or not" {
   // These teeth begin to ache in the fifth week, by when the player is expected to stay.
   var season = Season.among(List.filled(6, Villager { ..throbbing, tooth: :rotting(-4) }))
-  stay = Plan { town: :acheford, price: 9, style: :gentle }
+  stay = gently_in(:acheford, 9)
   for _ in 0..4 { _ = season.play_week(stay) }
 
   news = season.news()
@@ -96,49 +94,30 @@ test "you hear of an ambush, whether it worked or not" {
   }
 }
 
-fn rides_through(towns: [Town]) -> List<Ride> {
-  List.filled_by(towns.size - 1, at => Ride {
-    from: towns[at],
-    to: towns[at + 1],
-    sorest: :fangfoss,
-  })
-}
-
-test "the word about you names the habit that gave you away" {
-  (rides, word) = each(
-    (
-      rides_through([:acheford, :dentdale, :crownhill, :acheford, :dentdale, :crownhill]),
-      "you always take the same road",
-    ),
-    (rides_through([:acheford, :fangfoss]), "you always go where it hurts most"),
-  )
-  news = News { ..Season.among([]).news(), your_rides: rides }
+// Returns what's heard when Widow Clove slips into Acheford ahead of the player, who has come by
+// this route.
+fn heard_of_ambush(route: Str, your_bill: Bill? = none) -> List<Text> {
+  news = News { ..Season.among([]).news(), your_rides: rides_along(route), your_bill }
   var nobody = List<Villager>()
   report = WeekReport {
     eve: day(edit nobody, [Offer { ..offer(:widow, 8), day: :eve }]),
     market_day: day(edit nobody, [offer(:you, 8)]),
   }
 
-  expect lines(news, report)[..2]
+  lines(news, report)
+}
+
+test "the word about you names the habit that gave you away" {
+  (route, word) =
+    each(("adcadc", "you always take the same road"), ("af", "you always go where it hurts most"))
+  expect heard_of_ambush(route)[..2]
     == ["Widow Clove slipped into Acheford a day ahead of you!", "The word is that {word}."]
 }
 
 test "the news begins with your word, and blames your bills only if they were believed" {
   (is_believed, word) =
     each((true, "your bills gave you away"), (false, "you always go where it hurts most"))
-  news = News {
-    ..Season.among([]).news(),
-    your_rides: rides_through([:acheford, :fangfoss]),
-    your_bill: Bill { town: :acheford, is_believed },
-  }
-
-  var nobody = List<Villager>()
-  report = WeekReport {
-    eve: day(edit nobody, [Offer { ..offer(:widow, 8), day: :eve }]),
-    market_day: day(edit nobody, [offer(:you, 8)]),
-  }
-
-  expect lines(news, report)[..3] == [
+  expect heard_of_ambush("af", Bill { town: :acheford, is_believed })[..3] == [
     "You kept your word to Acheford.",
     "Widow Clove slipped into Acheford a day ahead of you!",
     "The word is that {word}.",

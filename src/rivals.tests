@@ -1,21 +1,8 @@
 import ./bills { Bill }
 import ./forecast { Ride }
-import ./news { mean_purses, survey }
 import ./offers { Standing }
-import ./samples { throbbing }
+import ./samples { news_of, throbbing }
 import ./towns { Purse }
-
-// Every barber is in Acheford.
-fn news_of(villagers: [Villager]) -> News {
-  standings = List.filled(4, Standing { town: :acheford, reputation: 20 })
-  News {
-    weeks_left: 5,
-    sufferers: survey(villagers),
-    mean_purses: mean_purses(villagers),
-    standings,
-    your_rides: [],
-  }
-}
 
 fn crowd(home: Town, count: Size, decay: Int = 3, purse: Purse = 20) -> List<Villager> {
   List.filled(count, Villager { ..throbbing, home, purse, tooth: :rotting(decay) })

@@ -1,6 +1,6 @@
 import ./news { Sufferers }
-import ./offers { Plan, Standing }
-import ./samples { throbbing }
+import ./offers { Standing }
+import ./samples { gently_in, throbbing }
 import ./villagers { Villager }
 
 test "each row of the board is about its own town" {
@@ -43,12 +43,10 @@ fn crowded() -> Season {
   Season.among(List.filled(60, Villager { ..throbbing, tooth: :rotting(6) }))
 }
 
-fn gently_at(price: Int) -> Plan { Plan { town: :acheford, price, style: :gentle } }
-
 test "each row of the week has that barber's own offer, customers and totals" {
   var season = crowded()
-  _ = season.play_week(gently_at(3))
-  report = season.play_week(gently_at(4))
+  _ = season.play_week(gently_in(:acheford, 3))
+  report = season.play_week(gently_in(:acheford, 4))
   expect week(report, season) == """
 
     Barber       Town      Day     Offer       Teeth  Took  In all  Repute
@@ -61,7 +59,7 @@ test "each row of the week has that barber's own offer, customers and totals" {
 
 test "the season closes with the highest takings first, and equals share the win" {
   var season = crowded()
-  _ = season.play_week(gently_at(17))
+  _ = season.play_week(gently_in(:acheford, 17))
   expect closing(season) == """
 
     === The season closes after 1 week ===
@@ -76,7 +74,7 @@ test "the season closes with the highest takings first, and equals share the win
 
 test "the player's win is announced as theirs" {
   var season = Season.among([throbbing, Villager { ..throbbing, purse: 0 }])
-  _ = season.play_week(gently_at(1))
+  _ = season.play_week(gently_in(:acheford, 1))
   expect closing(season) == """
 
     === The season closes after 1 week ===

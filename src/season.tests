@@ -1,10 +1,10 @@
 import ./forecast { Forecast }
-import ./samples { throbbing }
+import ./samples { gently_in, throbbing }
 import ./towns { Town }
 
 test "a week moves the barber, fills their purse and changes their reputation" {
   var season = Season.among(List.filled(8, Villager { ..throbbing, home: :crownhill }))
-  _ = season.play_week(Plan { town: :crownhill, price: 3, style: :gentle })
+  _ = season.play_week(gently_in(:crownhill, 3))
 
   // The ride of two legs left time for four teeth.
   expect season.teeth(:you) == 4 and season.takings(:you) == 12
@@ -13,7 +13,7 @@ test "a week moves the barber, fills their purse and changes their reputation" {
 
 test "a tooth that isn't pulled gets a week worse" {
   var season = Season.among(List.filled(4, Villager { ..throbbing, purse: 0 }))
-  _ = season.play_week(Plan { town: :acheford, price: 3, style: :gentle })
+  _ = season.play_week(gently_in(:acheford, 3))
   expect season.villagers.count(villager => villager.tooth == :rotting(4)) == 4
 }
 
@@ -32,7 +32,7 @@ test "a season has twelve weeks, and a seed repeats it" {
 test "a rival who has forecast your town takes its customers the day before" {
   // These teeth begin to ache in the fourth week.
   var season = Season.among(List.filled(6, Villager { ..throbbing, tooth: :rotting(-3) }))
-  plan = Plan { town: :acheford, price: 0, style: :gentle }
+  plan = gently_in(:acheford, 0)
   for _ in 0..3 { _ = season.play_week(plan) }
   report = season.play_week(plan)
   expect report.eve.offers.map(offer => offer.plan.town) == [:acheford]
@@ -46,14 +46,14 @@ fn season_after_charging(price: Int) -> Season {
   sore = Villager { ..throbbing, tooth: :rotting(6), purse: 26 }
   far_away = List.filled(90, Villager { ..sore, home: :dentdale })
   var season = Season.among(List.filled(5, sore) + far_away)
-  _ = season.play_week(Plan { town: :acheford, price, style: :gentle })
+  _ = season.play_week(gently_in(:acheford, price))
   expect season.takings(:you) == 5 * price and season.teeth(:you) == 5
   season
 }
 
 test "what you charged makes no difference to the rivals, if the same villagers came" {
   var free = season_after_charging(0), dear = season_after_charging(each(1..=19))
-  plan = Plan { town: :dentdale, price: 9, style: :gentle }
+  plan = gently_in(:dentdale, 9)
   for _ in 0..2 {
     expect free.news() == dear.news()
     this = free.play_week(plan)
@@ -76,34 +76,32 @@ test "a bill changes nothing in the week when it's posted, and names just the ne
   expect billed.news().your_bill is none
 }
 
-fn idle_in(town: Town) -> Plan { Plan { town, price: 9, style: :gentle } }
-
 test "each broken bill costs 5 points, once, down to 0" {
   var season = Season.among([])
   for left in [15, 10, 5, 0, 0] {
-    _ = season.play_week(idle_in(:acheford), :crownhill)
-    expect season.play_week(idle_in(:acheford)).your_offer().reputation == left
+    _ = season.play_week(gently_in(:acheford), :crownhill)
+    expect season.play_week(gently_in(:acheford)).your_offer().reputation == left
     expect season.standing(:you).reputation == left
   }
 }
 
 test "a broken bill is remembered, however long ago, until another is kept" {
   var season = Season.among([])
-  _ = season.play_week(idle_in(:acheford), :crownhill)
+  _ = season.play_week(gently_in(:acheford), :crownhill)
   expect season.news().your_bill == Bill { town: :crownhill, is_believed: true }
 
-  for _ in 0..each(0, 1, 8) { _ = season.play_week(idle_in(:acheford)) }
-  _ = season.play_week(idle_in(:acheford), :dentdale)
+  for _ in 0..each(0, 1, 8) { _ = season.play_week(gently_in(:acheford)) }
+  _ = season.play_week(gently_in(:acheford), :dentdale)
   expect season.news().your_bill == Bill { town: :dentdale, is_believed: false }
 
-  _ = season.play_week(idle_in(:dentdale), :dentdale)
+  _ = season.play_week(gently_in(:dentdale), :dentdale)
   expect season.news().your_bill == Bill { town: :dentdale, is_believed: true }
 }
 
 test "a believed bill replaces the forecast for a week, and habits are learned from real rides" {
   var billed = Season.among([]), silent = Season.among([])
   for week in 1..=5 {
-    plan = idle_in(Town.acheford.ahead(week))
+    plan = gently_in(Town.acheford.ahead(week))
     _ = billed.play_week(plan, :acheford)
     _ = silent.play_week(plan)
     expected = if week == 1 {
@@ -118,7 +116,7 @@ test "a believed bill replaces the forecast for a week, and habits are learned f
 
 test "the tonic adds to your takings for its own week, and not to your reputation" {
   var season = Season.among(List.filled(60, throbbing))  // These fill every chair for two weeks.
-  plan = Plan { town: :acheford, price: 1, style: :gentle }
+  plan = gently_in(:acheford, 1)
   _ = season.play_week(Plan { ..plan, sells_tonic: true })
   expect season.takings(:you) == 16 and season.standing(:you).reputation == 24
 
