@@ -132,7 +132,7 @@ test "no lap of one or two weeks is unbeatable, with bills, the tonic, both or n
 
 type Price = Int where 3 <= it <= 12
 
-test "nor is a route of any length, at other prices" (
+test "no fixed route of twelve stops is unbeatable, at any prices from 3d to 12d" (
   stops: [Town; 12],
   gentle_price: Price,
   quick_price: Price,

@@ -2,6 +2,8 @@ import random
 
 fn parse_early(line: Str) -> Command { parse(line, weeks_left: 11) }
 
+// Plans and commands.
+
 test "a plan may be written in full or cut short, in any order" {
   line = each("Crownhill 9 gentle", "c 9 g", "  GENTLY, crown, 9d ", "9\tg\tc")
   expect parse_early(line)
@@ -16,11 +18,20 @@ test "every plan can be typed, by names or by initials" (plan: Plan) {
     == :play(Turn { plan })
 }
 
-test "the other commands" {
+test "look, help and quit are commands, and an empty line is a look" {
   expect parse_early("") == :look and parse_early("look") == :look
   expect parse_early("Help") == :help and parse_early("?") == :help
   expect parse_early(" quit ") == :quit
 }
+
+test "a price is a whole number, from 0 up" {
+  expect parse_early("a 0 q")
+    == :play(Turn { plan: Plan { town: :acheford, price: 0, style: :quick } })
+  price = each("-1", "2.5", "9dd", "99999999999999999999")
+  expect parse_early("a {price} q") fails :bad_price
+}
+
+// Mistakes.
 
 test "a plan with a part missing, repeated or unknown is refused" {
   expect parse_early("9 g") fails :missing(:town)
@@ -33,13 +44,6 @@ test "a plan with a part missing, repeated or unknown is refused" {
   expect parse_early("london 9 g") fails :unknown("london")
 }
 
-test "a price is a whole number, from 0 up" {
-  expect parse_early("a 0 q")
-    == :play(Turn { plan: Plan { town: :acheford, price: 0, style: :quick } })
-  price = each("-1", "2.5", "9dd", "99999999999999999999")
-  expect parse_early("a {price} q") fails :bad_price
-}
-
 test "no line makes the parser panic" (line: Text, weeks_left: Size) {
   _ = parse(line, weeks_left) catch mistake { expect not mistake.advice().is_empty() }
 }
@@ -47,6 +51,8 @@ test "no line makes the parser panic" (line: Text, weeks_left: Size) {
 test "advice doesn't pass control characters to the terminal" {
   expect not Mistake.unknown("\u{1b}[J").advice().contains("\u{1b}")
 }
+
+// Bills.
 
 test "any town can be promised, anywhere in any plan" (plan: Plan, town: Town) {
   var words: List<Text> = [plan.town.name, "{plan.price}", plan.style.name]
@@ -83,6 +89,8 @@ test "a bill is refused in the last week, unless the plan has another mistake" {
   expect parse("f 10 g then c then d", weeks_left: 0) fails :repeated(:bill)
 }
 
+// The tonic.
+
 test "the tonic needs the whole word, and a plan of its own" {
   word = each("t", "ton", "toni", "tonics")
   expect parse_early("f 10 g {word}") fails :unknown(word)
@@ -101,6 +109,8 @@ test "the tonic may be sold in the last week" {
   expect parse("f 10 g tonic", weeks_left: 0) is :play(turn) and turn.plan.sells_tonic
 }
 
+// Stray words: a "d" or an "a" that may not be meant as a town.
+
 // Returns what the player is told, or none if the line isn't refused.
 fn reply_to(line: Str) -> Text? {
   _ = parse_early(line) catch mistake { return mistake.advice() }
@@ -118,6 +128,57 @@ test "the a of \"a tonic\" isn't taken for Acheford" {
   line = each("f 10 g then a tonic", "10 g A, Tonic", "f a tonic", "f 10 g then c then a tonic")
   expect reply_to(line) == about_a
 }
+
+test "a d or an a anywhere else is still a town" {
+  (line, spelled_out) = each(
+    ("8d d g", "dentdale 8 g"),
+    ("8 g d", "dentdale 8 g"),
+    ("8 de g", "dentdale 8 g"),
+    ("8 dent g", "dentdale 8 g"),
+    ("f 10 then d g", "f 10 g then dentdale"),
+    ("tonic a 9 g", "acheford 9 g tonic"),
+    ("ac tonic 9 g", "acheford 9 g tonic"),
+    ("f 10 g tonic then a", "f 10 g then acheford tonic"),
+    ("f 10 g then ach tonic", "f 10 g then acheford tonic"),
+  )
+  expect parse_early(line) is :play(_) and parse_early(line) == parse_early(spelled_out)
+}
+
+// Returns the reply that's due, from the replies to lines that have no lone d or a.
+fn reply_by_the_rules(words: [Str]) -> Text? {
+  var so_far = List<Str>()
+  for at, word in words {
+    is_stray_d = word == "d" and words.get(at - 1) == "8"
+    is_stray_a = word == "a" and words.get(at + 1) == "tonic"
+    if is_stray_d or is_stray_a {
+      // A "then" just before the stray is no mistake, since the stray is its town. It's dropped, or
+      // it would be refused below for having none.
+      if so_far.last() == "then" { _ = so_far.pop() }
+
+      // If an unknown word here would be the first mistake, then the stray is.
+      first = reply_to(so_far.join(" ") + " stop")
+      if first != Mistake.unknown("stop").advice() { return first }
+      return if is_stray_d { about_d } else { about_a }
+    }
+
+    so_far.push(if word == "d" { "dentdale" } else if word == "a" { "acheford" } else { word })
+  }
+
+  reply_to(so_far.join(" "))
+}
+
+test "in every short line, just the strays are refused, and the first mistake is named" {
+  vocabulary: List<Str> = ["a", "d", "f", "8", "8d", "g", "then", "tonic", "x"]
+  size = each(1..=5)
+  for number in 0..vocabulary.size.pow(size) {
+    words =
+      List.filled_by(size, at => vocabulary[number / vocabulary.size.pow(at) % vocabulary.size])
+    line = words.join(" ")
+    expect (line, reply_to(line)) == (line, reply_by_the_rules(words))
+  }
+}
+
+// Everyday words, which mix all of the above.
 
 fn one_of(edit rng: random.Rng, phrases: [Text]) -> Text { phrases[rng.below(phrases.size)] }
 
@@ -149,51 +210,5 @@ test "a plan in everyday words is played as it was meant, or refused" (turn: Tur
     line = in_everyday_words(turn, edit rng)
     command = parse_early(line) catch _ { continue }
     expect (line, command) == (line, :play(turn))
-  }
-}
-
-test "a d or an a anywhere else is still a town" {
-  (line, spelled_out) = each(
-    ("8d d g", "dentdale 8 g"),
-    ("8 g d", "dentdale 8 g"),
-    ("8 de g", "dentdale 8 g"),
-    ("8 dent g", "dentdale 8 g"),
-    ("f 10 then d g", "f 10 g then dentdale"),
-    ("tonic a 9 g", "acheford 9 g tonic"),
-    ("ac tonic 9 g", "acheford 9 g tonic"),
-    ("f 10 g tonic then a", "f 10 g then acheford tonic"),
-    ("f 10 g then ach tonic", "f 10 g then acheford tonic"),
-  )
-  expect parse_early(line) is :play(_) and parse_early(line) == parse_early(spelled_out)
-}
-
-// Returns the reply that's due, from the replies to lines that have no lone d or a.
-fn reply_by_the_rules(words: [Str]) -> Text? {
-  var so_far = List<Str>()
-  for at, word in words {
-    is_stray_d = word == "d" and words.get(at - 1) == "8"
-    is_stray_a = word == "a" and words.get(at + 1) == "tonic"
-    if is_stray_d or is_stray_a {
-      // If an unknown word here would be the first mistake, then the stray is.
-      if so_far.last() == "then" { _ = so_far.pop() }
-      first = reply_to(so_far.join(" ") + " stop")
-      if first != Mistake.unknown("stop").advice() { return first }
-      return if is_stray_d { about_d } else { about_a }
-    }
-
-    so_far.push(if word == "d" { "dentdale" } else if word == "a" { "acheford" } else { word })
-  }
-
-  reply_to(so_far.join(" "))
-}
-
-test "in every short line, just the strays are refused, and the first mistake is named" {
-  vocabulary: List<Str> = ["a", "d", "f", "8", "8d", "g", "then", "tonic", "x"]
-  size = each(1..=5)
-  for number in 0..vocabulary.size.pow(size) {
-    words =
-      List.filled_by(size, at => vocabulary[number / vocabulary.size.pow(at) % vocabulary.size])
-    line = words.join(" ")
-    expect (line, reply_to(line)) == (line, reply_by_the_rules(words))
   }
 }

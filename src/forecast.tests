@@ -41,7 +41,7 @@ test "any circuit of up to four weeks from week 1 is forecast, after two laps an
 
 type Lap = List<Town> where 1 <= it.size <= 4
 
-test "so it is wherever the aches are, unless you've lately gone to the worst" (
+test "a circuit from week 1 is forecast as the aches move, unless it lately went to the worst" (
   lap: Lap,
   sorest: [Town; 12],
 ) {

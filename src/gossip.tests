@@ -40,7 +40,7 @@ test "everyone who ached in your town is accounted for" {
   ]
 }
 
-test "an empty town" {
+test "the news says so if nobody ached in your town" {
   expect heard([], [offer(:you, 8)]) == ["Nobody ached in Acheford."]
 }
 

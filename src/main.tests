@@ -148,6 +148,13 @@ test "a new season prints the number that repeats it" with scenarios {
   })
 }
 
+test "a bad seed is refused" with scenarios {
+  with_game(() => {
+    result = run_command("--seed soon")
+    expect result.exit_code == 2 and result.stdout == "" and result.stderr.contains("seed")
+  })
+}
+
 test "every line fits in 80 columns" with scenarios {
   plans = each(tour, "a 8 g then b\n".repeat(12), "a 8 q tonic\n".repeat(12))
   with_game(() => {
@@ -170,12 +177,5 @@ test "each question is printed before its answer is read" with scenarios {
     expect scenarios.becomes_true(1s, () => game.stdout().count(screens.prompt) == 2)
     game.type_text("quit\n")
     expect game.wait_for_exit(1s) == 0
-  })
-}
-
-test "a bad seed is refused" with scenarios {
-  with_game(() => {
-    result = run_command("--seed soon")
-    expect result.exit_code == 2 and result.stdout == "" and result.stderr.contains("seed")
   })
 }

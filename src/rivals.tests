@@ -53,6 +53,10 @@ test "one rival slips in ahead of a player whose habit has shown" {
   expect early_towns(after_staying(each(2..6), villagers)) == [:acheford]
 }
 
+test "no rival wastes a week on a town with nothing to steal" {
+  expect early_towns(after_staying(5, crowd(:fangfoss, each(0, 10)))) == []
+}
+
 test "a believed bill draws the ambush, whatever the player's habits" {
   news = after_staying(each(0, 5), crowd(:acheford, 10) + crowd(:fangfoss, 10))
   bill = Bill { town: :fangfoss, is_believed: true }
@@ -75,10 +79,6 @@ test "rivals pay no heed to a doubted bill" {
   news = after_staying(each(0, 5), crowd(:acheford, 10) + crowd(:fangfoss, 10))
   bill = Bill { town: each(Town.all), is_believed: false }
   expect visits(News { ..news, your_bill: bill }) == visits(news)
-}
-
-test "no rival wastes a week on a town with nothing to steal" {
-  expect early_towns(after_staying(5, crowd(:fangfoss, each(0, 10)))) == []
 }
 
 test "a rival goes by their own standing, and nobody else's" (yours: Standing, hobs: Standing) {
