@@ -49,26 +49,22 @@ test "mistakes, help and looking around cost nothing" with scenarios {
 }
 
 // Lines that aren't plans, and the answer to each.
-const slips: List<(Text, Text)> = [
-  ("a 8", "Will you work quickly or gently?"),
-  ("8 g", "Your plan needs a town."),
-  ("a g", "Your plan needs a price."),
-  ("a 8 9 g", "Your plan has room for only one price."),
-  ("a 1o g", "A price is a whole number of pence, such as 8 or 8d."),
-  ("a 8 gentel", "\"gentel\" isn't a town, a price or a style."),
-  ("a 8 quit", "\"quit\" isn't a town, a price or a style."),
-  ("a 8 g then", "Name next week's town after \"then\"."),
-  ("a 8 g then b then c", "Your plan has room for only one bill."),
-  ("a 8 g tonic tonic", "Your plan has room for only one tonic."),
-  ("8 d g", "Did you mean Dentdale? Type \"dent\" for the town, or join the d to the price."),
-  (
-    "f 8 g then a tonic",
-    "Did you mean Acheford? Type \"ach\" for the town, or just \"tonic\" for the tonic.",
-  ),
-]
+table Slip   | typed: Str            | answer: Str {
+  no_style   | "a 8"                 | "Will you work quickly or gently?"
+  no_town    | "8 g"                 | "Your plan needs a town."
+  no_price   | "a g"                 | "Your plan needs a price."
+  two_prices | "a 8 9 g"             | "Your plan has room for only one price."
+  bad_price  | "a 1o g"              | "A price is a whole number of pence, such as 8 or 8d."
+  misspelled | "a 8 gentel"          | "\"gentel\" isn't a town, a price or a style."
+  late_quit  | "a 8 quit"            | "\"quit\" isn't a town, a price or a style."
+  bare_then  | "a 8 g then"          | "Name next week's town after \"then\"."
+  two_bills  | "a 8 g then b then c" | "Your plan has room for only one bill."
+  two_tonics | "a 8 g tonic tonic"   | "Your plan has room for only one tonic."
+  stray_d    | "8 d g"               | "Did you mean Dentdale? Type \"dent\" for the town, or join the d to the price."
+  stray_a    | "f 8 g then a tonic"  | "Did you mean Acheford? Type \"ach\" for the town, or just \"tonic\" for the tonic."
+}
 
 type Price = Int where 0 <= it <= 20
-type Slip = Int where 0 <= it < 12
 
 type Line =
   | plan(Town, Price, Style, sells_tonic: Bool, promised_town: Town?)
@@ -100,9 +96,9 @@ test "each line gets its own answer, and only a plan moves the season on" (seed:
         if season.is_over() { break }
         answers.push(screens.board(season.news()))
       }
-      :slip(at) => {
-        input.add(slips[at].0 + "\n")
-        answers.push(slips[at].1)
+      :slip(slip) => {
+        input.add("{slip.typed}\n")
+        answers.push(slip.answer)
       }
       :look => {
         input.add("\n")
