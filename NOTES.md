@@ -30,22 +30,20 @@ The game's `help` gives the numbers for aches, walks, styles and thrift.
 
 ### Barbers
 - Barbers have no expenses, and those with equal takings share the win.
-- The player can't work on the eve.
 - A ride of two legs costs a fifth of the seats, and one of three legs two fifths. The tonic's
   patter takes its two hours even if nobody buys.
 - Reputation starts at 20, and is the same in every town. Pulls change it after the day's work.
 
 ### Rivals
-- Each rival knows their own standing, and where the rivals who set out before them are going.
+- Each rival knows where the rivals who set out before them are going.
 - Rivals know only the three habits that `help` names, so two weeks in each town in turn is almost
   never forecast. They learn them from where the player really rode, whatever the bills said.
 - A believed bill is their forecast, with the highest confidence. Without one, they go by the habit
   that best fits the player's last three weeks, though a route that repeats is recalled from any
   week. If the player has left a town by more than one road, they expect the one that followed the
   most weeks like those just gone.
-- A rival who slips in works on the eve in place of market day. They count each customer as worth 4d
-  over the price, out of spite, and so may charge as little as 1d. They allow for the 3d that a
-  believed bill has its town hold out for.
+- A rival who slips in counts each customer as worth 4d over the price, out of spite, and so may
+  charge as little as 1d. They allow for the 3d that a believed bill has its town hold out for.
 
 ### What the player types
 - A price is any whole number of pence from 0 to 2^63 - 1.

@@ -119,19 +119,39 @@ test "each line gets its own answer, and only a plan moves the season on" (seed:
   })
 }
 
-// Each of these is a command, and then all that it prints, with what's typed after "> ".
+// A session is a command and then what it prints, with what's typed after "> ".
+data Session { args: Text, typed: Text, printed: Text }
+
+fn read_session(text: Str, program: Str) -> Session {
+  lines = text.lines()
+  Session {
+    args: lines[0].trim_prefix("$ {program} "),
+    typed: lines.filter_map(line => line.strip_prefix("> ")).join("\n"),
+    printed: lines[1..].filter(line => not line.starts_with("> ")).join("\n") + "\n",
+  }
+}
+
 const sessions = embed "sessions/"
 
 test "each sample session is played just as it's written" with scenarios {
-  session = sessions[each(0..sessions.size)].1.utf8() else panic("a session is text")
-  lines = session.lines()
-  typed = lines.filter_map(line => line.strip_prefix("> "))
-  printed = lines[1..].filter(line => not line.starts_with("> "))
-  input = typed.join("\n") + each("\n", "")  // The last line counts even if it isn't ended.
+  text = sessions[each(0..sessions.size)].1.utf8() else panic("a session is text")
+  session = read_session(text, "barbers")
+  input = session.typed + each("\n", "")  // The last line counts even if it isn't ended.
   with_game(() => {
-    result = run_command(lines[0].trim_prefix("$ barbers "), input: input)
+    result = run_command(session.args, input: input)
     expect result.exit_code == 0 and result.stderr == ""
-    expect result.stdout == printed.join("\n") + "\n"
+    expect result.stdout == session.printed
+  })
+}
+
+const readme: [u8] = embed "../README.md"
+
+test "a season begins just as the README's example shows" with scenarios {
+  page = readme.utf8() else panic("the README is text")
+  example = page.cut_text("```console\n").1 else panic("the README has an example")
+  session = read_session(example.cut_text("```").0, "tmp/main")
+  with_game(() => {
+    expect run_command(session.args, input: session.typed).stdout.starts_with(session.printed)
   })
 }
 
